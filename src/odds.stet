@@ -1,0 +1,76 @@
+// Works out how many files of a batch to sample.
+//
+// A sample is drawn without replacement, and one failure rejects the batch. So a damaged batch is
+// accepted only if the sample misses all of its damaged files. That chance is a ratio of two whole
+// numbers, and it's compared with the risk exactly.
+import big { Nat }
+import ./percent { Percent, whole }
+
+pub type Risk = Percent where it.parts < whole, "must be below 100%"
+
+// What staff state: the damage rate that they can't tolerate, and the risk of missing it.
+pub data Terms { damage: Percent, risk: Risk }
+
+// The number of ways to draw `count` of `files` files, one after another.
+pub spec fn draws(files: Int, count: Int) -> Int {
+  claim result >= 0
+
+  if count <= 0 { 1 } else { draws(files, count - 1) * max(files - count + 1, 0) }
+}
+
+// True if the samples that have no damaged file in them are at most `risk` of all samples.
+pub spec fn is_within_risk(files: Int, damaged: Int, sample: Int, risk: Percent) -> Bool {
+  draws(files - damaged, sample) * whole <= risk.parts * draws(files, sample)
+}
+
+// True if there's some damage, and its share of the batch is `rate` or more.
+pub spec fn is_intolerable(files: Int, damaged: Int, rate: Percent) -> Bool {
+  1 <= damaged <= files and damaged * whole >= rate.parts * files
+}
+
+// Returns the fewest damaged files that reach the rate.
+pub fn intolerable_count(files: Size, rate: Percent) -> Size {
+  require files >= 1
+  claim is_intolerable(files, result, rate) and not is_intolerable(files, result - 1, rate)
+
+  max(Size((i128(files) * rate.parts + whole - 1) / whole), 1)
+}
+
+// Returns the smallest sample that meets the terms.
+pub fn sample_size(files: Size, terms: Terms) -> Size {
+  require files >= 1
+  claim 1 <= result <= files
+
+  damaged = intolerable_count(files, terms.damage)
+  var too_few: Size = 0, enough: Size = files - damaged + 1
+  if terms.risk.parts == 0 { return enough }
+
+  while enough - too_few > 1 {
+    // Trying a sample far above the answer would be slow, so the search at most doubles.
+    sample = min(2 * too_few + 1, (too_few + enough) / 2)
+    if meets_risk(files, damaged, sample, terms.risk) { enough = sample } else { too_few = sample }
+  }
+
+  enough
+}
+
+fn meets_risk(files: Size, damaged: Size, sample: Size, risk: Percent) -> Bool {
+  require damaged + sample <= files
+
+  // The chance is the same with the two counts swapped, and the smaller takes fewer factors.
+  (fewer, more) = (min(damaged, sample), max(damaged, sample))
+  clean = count_draws(files - more, fewer).mul(Nat.from_u64(whole))
+  allowed = count_draws(files, fewer).mul(Nat.from_u64(u64(risk.parts)))
+  clean.compare(allowed) <= 0
+}
+
+// Multiplies by halves, which is much faster than a factor at a time once the numbers are long.
+fn count_draws(files: Size, count: Size) -> Nat {
+  require count <= files
+  claim result.value() == draws(files, count)
+
+  if count == 0 { return Nat.from_u64(1) }
+  if count == 1 { return Nat.from_u64(u64(files)) }
+  half = count / 2
+  count_draws(files, half).mul(count_draws(files - half, count - half))
+}
