@@ -6,6 +6,8 @@
 import big { Nat }
 import ./percent { Percent, whole }
 
+part proofs/odds
+
 pub type Risk = Percent where it.parts < whole, "must be below 100%"
 
 // What staff state: the damage rate that they can't tolerate, and the risk of missing it.
@@ -41,11 +43,32 @@ pub fn sample_size(files: Size, terms: Terms) -> Size {
   require files >= 1
   claim 1 <= result <= files
 
+  // Whatever intolerable damage the batch has, the chance of missing it is within the risk.
+  claim every count: Int {
+    if is_intolerable(files, count, terms.damage) {
+      is_within_risk(files, count, result, terms.risk)
+    }
+  } by {
+    more_damage_is_safer(files, intolerable_count(files, terms.damage), result, terms)
+  }
+
+  // No smaller sample would do.
+  claim every smaller in 0..result {
+    not is_within_risk(files, intolerable_count(files, terms.damage), smaller, terms.risk)
+  } by {
+    smaller_is_riskier(files, intolerable_count(files, terms.damage), result - 1, terms.risk)
+  }
+
   damaged = intolerable_count(files, terms.damage)
   var too_few: Size = 0, enough: Size = files - damaged + 1
+  proof draws_are_positive(files - damaged, files - damaged)
   if terms.risk.parts == 0 { return enough }
 
   while enough - too_few > 1 {
+    invariant too_few < enough <= files - damaged + 1
+    invariant is_within_risk(files, damaged, enough, terms.risk)
+    invariant not is_within_risk(files, damaged, too_few, terms.risk)
+
     // Trying a sample far above the answer would be slow, so the search at most doubles.
     sample = min(2 * too_few + 1, (too_few + enough) / 2)
     if meets_risk(files, damaged, sample, terms.risk) { enough = sample } else { too_few = sample }
@@ -56,6 +79,9 @@ pub fn sample_size(files: Size, terms: Terms) -> Size {
 
 fn meets_risk(files: Size, damaged: Size, sample: Size, risk: Percent) -> Bool {
   require damaged + sample <= files
+  claim result == is_within_risk(files, damaged, sample, risk) by {
+    counts_can_swap(files, damaged, sample, risk)
+  }
 
   // The chance is the same with the two counts swapped, and the smaller takes fewer factors.
   (fewer, more) = (min(damaged, sample), max(damaged, sample))
@@ -72,5 +98,6 @@ fn count_draws(files: Size, count: Size) -> Nat {
   if count == 0 { return Nat.from_u64(1) }
   if count == 1 { return Nat.from_u64(u64(files)) }
   half = count / 2
+  proof draws_split(files, half, count - half)
   count_draws(files, half).mul(count_draws(files - half, count - half))
 }
