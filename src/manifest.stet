@@ -1,0 +1,108 @@
+// Reads the manifest: a CSV file with the columns batch, path, size and crc32.
+import csv
+import io
+
+// A path below the delivery's folder. Only one spelling is allowed, so a file can't be listed twice
+// under two of them.
+pub type RelativePath = Text where is_relative_path(it)
+
+pub data File { path: RelativePath, size: Size, checksum: u32 }
+pub data Batch { name: Text, files: List<File> } where files.size >= 1
+
+pub type Invalid =
+  | bad_csv(line: Int, csv.ErrorKind)
+  | bad_cell(line: Int, Column)
+  | missing_column(Column)
+  | listed_twice(Text)
+  | no_files
+
+pub table Column | rule: LogLine {
+  batch          | "the batch has no name"
+  path           | "the path must be like a/b.tif, with no part that's empty, . or .."
+  size           | "the size must be a number of bytes"
+  crc32          | "the crc32 must be 8 hexadecimal digits"
+}
+
+pub Invalid is Shown {
+  fn text(self) -> LogLine {
+    match self {
+      :bad_csv(line, kind) => "line {line}: {kind.message()}"
+      :bad_cell(line, column) => "line {line}: {column.rule}"
+      :missing_column(column) => "the first line names no column {column.name}"
+      :listed_twice(path) => "{path} is listed twice"
+      :no_files => "it lists no files"
+    }
+  }
+}
+
+fn is_relative_path(path: Str) -> Bool {
+  not path.has(0) and path.split('/').all(name => name is not "" | "." | "..")
+}
+
+// Returns the folder and the last name of a path. The delivery's own folder is "".
+pub fn split_path(path: Str) -> (Str, Str) {
+  (before, after) = path.cut_last('/')
+  if after is some(name) { (before, name) } else { ("", path) }
+}
+
+pub fn File.folder(self) -> Str { split_path(@path).0 }
+pub fn File.name(self) -> Str { split_path(@path).1 }
+
+// Returns the batches in the order in which the manifest first names them.
+pub fn load(path: Path) -> List<Batch> {
+  var input = io.reader(path)
+  parse(() => input.read_until('\n'))
+}
+
+// `next_line` returns each line without its LF.
+fn parse<E>(next_line: fn() -> List<u8>? fails E) -> List<Batch> {
+  var rows = csv.named_line_reader(','), files_by_batch = Map<Text, List<File>>()
+  loop {
+    line = next_line()
+    match if line is some(bytes) { rows.add_line(concat([bytes, "\n"])) } else { rows.end() } {
+      :row => files_by_batch.get_or_insert(cell(rows, :batch), []).push(parse_file(rows))
+      :invalid(kind) => fail Invalid.bad_csv(rows.error_line(), kind)
+      :need_input => {}
+    }
+
+    if line is none { break }
+  }
+
+  if files_by_batch.is_empty() { fail Invalid.no_files }
+  var batches = List<Batch>()
+  for name, files in take files_by_batch { batches.push(Batch { name, files }) }
+  refuse_repeats(batches)
+  batches
+}
+
+fn cell(rows: csv.LineReader, column: Column) -> Str {
+  text = rows.get(column.name) else fail Invalid.missing_column(column)
+  if text.is_empty() { fail Invalid.bad_cell(rows.line, column) }
+  text
+}
+
+fn parse_file(rows: csv.LineReader) -> File {
+  File {
+    path: RelativePath.of(cell(rows, :path)) else fail Invalid.bad_cell(rows.line, :path),
+    size: parse_size(cell(rows, :size)) else fail Invalid.bad_cell(rows.line, :size),
+    checksum: parse_checksum(cell(rows, :crc32)) else fail Invalid.bad_cell(rows.line, :crc32),
+  }
+}
+
+fn parse_size(text: Str) -> Size? { Size.of(try text.parse_digits(10)) }
+
+// A shorter checksum is refused, since it's what the end of a cut-off manifest looks like.
+fn parse_checksum(text: Str) -> u32? {
+  if text.size == 8 { u32.of(try text.parse_digits(16)) } else { none }
+}
+
+// A repeated file would count twice toward a sample, and make the stated odds false.
+fn refuse_repeats(batches: [Batch]) {
+  var paths = Set<Str>()
+  for batch in batches {
+    for file in batch.files {
+      if paths.has(file.path) { fail Invalid.listed_twice(file.path) }
+      paths.add(file.path)
+    }
+  }
+}
