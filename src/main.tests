@@ -35,6 +35,16 @@ test "plan prints each batch's sample size" with scenarios {
   })
 }
 
+test "select lists each sample, and a stricter one begins with the same files" with scenarios {
+  with_tool(() => {
+    deliver(pages("a", 1, 6))
+    expect run_command("select m.csv --damage 50% --risk 20% --seed 1")
+      == CommandResult { stdout: "batch,path\na,a/reel0/4.tif\na,a/reel0/2.tif\n" }
+    expect run_command("select m.csv --damage 50% --risk 5% --seed 1")
+      == CommandResult { stdout: "batch,path\na,a/reel0/4.tif\na,a/reel0/2.tif\na,a/reel0/1.tif\n" }
+  })
+}
+
 test "bad terms and bad manifests exit with 2" with scenarios {
   with_tool(() => {
     deliver(["a/1"])

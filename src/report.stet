@@ -1,5 +1,7 @@
 // Words what the program prints.
+import csv
 import printf
+import ./draw { Draw }
 import ./manifest { Batch }
 import ./odds { Terms }
 
@@ -15,6 +17,16 @@ pub fn plan(batches: [Batch], terms: Terms) -> Text {
   }
 
   text + "In all: sample {sampled.with_commas()} of {file_count(files)}\n"
+}
+
+pub fn selection(draws: [Draw]) -> Text {
+  var rows = csv.Writer.for_programs(',', line_ending: :lf)
+  rows.write_row(["batch", "path"])
+  for draw in draws {
+    for file in draw.sample() { rows.write_row([draw.batch.name, file.path]) }
+  }
+
+  rows.take_text()
 }
 
 fn file_count(count: Int) -> Text { count.with_noun("file", "files") }
