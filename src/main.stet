@@ -1,11 +1,13 @@
 // The spotcheck command.
 import cli
+import cores
 import io
 import ./draw { Draw, Seed }
 import ./manifest
 import ./odds { Risk, Terms }
 import ./percent { Percent }
-import ./report
+import ./report { Totals }
+import ./verdict
 
 // Accepts or rejects each batch of a delivery by reading a random sample of its files.
 data Options {
@@ -15,25 +17,58 @@ data Options {
 }
 
 type Command =
-  | plan(manifest: cli.File)                   // print each batch's sample size
+  | plan(manifest: cli.File)  // print each batch's sample size
   | select(manifest: cli.File, SelectOptions)  // list the files of each sample, as CSV
+  | check(manifest: cli.File, delivery: cli.File, CheckOptions)  // accept or reject each batch
 
 data SelectOptions {
   seed: Seed,  // any text, chosen after the delivery has arrived
 }
+
+data CheckOptions {
+  seed: Seed,   // any text, chosen after the delivery has arrived
+  jobs: Jobs?,  // read at most N files at once (default: one for each core)
+}
+
+type Jobs = Int where it >= 1
 
 Options is cli.Cli {
   damage as "--damage PERCENT", risk as "--risk PERCENT", command as "COMMAND"
 }
 
 SelectOptions is cli.Cli { seed as "--seed TEXT" }
+CheckOptions is cli.Cli { seed as "--seed TEXT", jobs as "--jobs N" }
 
+const some_rejected: u8 = 1
 const could_not_run: u8 = 2
 
 fn load_draws(manifest_path: Path, seed: Seed, terms: Terms) -> List<Draw> {
   var draws = List<Draw>()
   for batch in take manifest.load(manifest_path) { draws.push(Draw(batch, seed, terms)) }
   draws
+}
+
+// Prints each batch as soon as it and those before it are decided, since a run can take hours.
+fn check(manifest_path: Path, delivery_path: Path, terms: Terms, options: CheckOptions) -> u8 {
+  if options.jobs is some(jobs) { cores.at_most(jobs) }
+  delivery = io.Folder.open_to_read(delivery_path)
+  draws = load_draws(manifest_path, options.seed, terms)
+
+  io.write_stdout(report.heading(options.seed, terms))
+  totals = cores.fold(
+    List.filled_by(draws.size, index => index),
+    :in_order,
+    Totals {},
+    index => (index, verdict.decide(delivery, draws[index])),
+    (edit so_far, take decided) => {
+      (index, outcome) = decided
+      io.write_stdout(report.verdict(draws[index], outcome))
+      so_far.add(draws[index], outcome)
+    },
+  )
+
+  io.write_stdout(report.summary(totals))
+  if totals.rejected > 0 { some_rejected } else { 0 }
 }
 
 fn run(options: Options) -> u8 {
@@ -43,6 +78,8 @@ fn run(options: Options) -> u8 {
     :select(listing, chosen) => {
       io.write_stdout(report.selection(load_draws(listing.path(), chosen.seed, terms)))
     }
+    :check(listing, delivery, chosen) =>
+      return check(listing.path(), delivery.path(), terms, chosen)
   }
 
   0

@@ -1,6 +1,8 @@
 // These tests run the real main on a simulated machine.
 import crc
-import server/scenarios { CommandResult, run_command, write_file }
+import file_details
+import system
+import server/scenarios { CommandResult, main_host, run_command, write_file }
 
 fn with_tool(scene: fn()) { scenarios.run(main, autostart: false, scene) }
 
@@ -26,6 +28,20 @@ fn deliver(paths: [Text]) {
   write_file("m.csv", rows)
 }
 
+// Changes a file's bytes, but not its size.
+fn damage(path: Str) { write_file("d/{path}", path.upper_ascii()) }
+
+// Of 20 files, these terms sample 5.
+const terms = "--damage 50% --risk 2% --seed 1"
+
+fn selected() -> List<Text> {
+  run_command("select m.csv {terms}").stdout
+    .lines()[1..]
+    .map(row => "{row.cut_last(',').1 else ""}")
+}
+
+fn run_check(options: Str = "") -> CommandResult { run_command("check m.csv d {terms} {options}") }
+
 test "plan prints each batch's sample size" with scenarios {
   with_tool(() => {
     deliver(pages("a", 2, 10) + pages("b", 1, 1))
@@ -48,8 +64,8 @@ test "select lists each sample, and a stricter one begins with the same files" w
 test "bad terms and bad manifests exit with 2" with scenarios {
   with_tool(() => {
     deliver(["a/1"])
-    terms = each("--damage 1%", "--damage 0.01 --risk 5%", "--damage 1% --risk 100%")
-    expect run_command("plan m.csv {terms}") is CommandResult { exit_code: 2, stdout: "", .. }
+    bad_terms = each("--damage 1%", "--damage 0.01 --risk 5%", "--damage 1% --risk 100%")
+    expect run_command("plan m.csv {bad_terms}") is CommandResult { exit_code: 2, stdout: "", .. }
     expect run_command("plan x.csv --damage 1% --risk 5%")
       == CommandResult { exit_code: 2, stderr: "spotcheck: \"x.csv\": no such file or folder\n" }
 
@@ -58,5 +74,63 @@ test "bad terms and bad manifests exit with 2" with scenarios {
       exit_code: 2,
       stderr: "spotcheck: bad manifest: line 2: the size must be a number of bytes\n",
     }
+  })
+}
+
+test "a sound delivery is accepted" with scenarios {
+  with_tool(() => {
+    deliver(pages("a", 2, 10) + pages("b", 1, 1))
+    expect run_check(each("", "--jobs 1")) == CommandResult {
+      stdout: """
+        Seed: 1
+        A batch with 50% or more of its files damaged is accepted at most 2% of the time.
+
+        ACCEPTED a (20 files): the sample of 5 passed
+        ACCEPTED b (1 file): the sample of 1 passed
+
+        Batches: 2 accepted, 0 rejected
+        Files read: 6 for samples
+
+        """,
+    }
+  })
+}
+
+test "a damaged file rejects its batch exactly when it was selected" with scenarios {
+  with_tool(() => {
+    paths = pages("a", 2, 10)
+    deliver(paths + pages("b", 1, 1))
+    path = paths[each(0..20)]
+    damage(path)
+    checked = run_check()
+    expect checked.stdout.contains("ACCEPTED b")
+    if selected().find(path) is some(position) {
+      expect checked.exit_code == 1
+      expect checked.stdout.contains(
+        "sample of 5 failed at read {position + 1}\n  {path}: CRC-32 is"
+      )
+      expect checked.stdout.contains("Files read: {position + 2} for samples")
+    } else {
+      expect checked.exit_code == 0
+    }
+  })
+}
+
+test "a sampled file that can't be read is a failure, and isn't replaced" with scenarios {
+  with_tool(() => {
+    deliver(pages("a", 2, 10))
+    path = selected()[2]
+    main_host().run_function(() => file_details.chmod(system.any_path("d/{path}"), 0))
+    checked = run_check()
+    expect checked.exit_code == 1
+    expect checked.stdout.contains("failed at read 3\n  {path}: can't be read: access is denied\n")
+  })
+}
+
+test "a delivery that isn't there gets no verdict" with scenarios {
+  with_tool(() => {
+    deliver(["a/1"])
+    expect run_command("check m.csv x {terms}")
+      == CommandResult { exit_code: 2, stderr: "spotcheck: \"x\": no such file or folder\n" }
   })
 }

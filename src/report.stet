@@ -1,9 +1,11 @@
 // Words what the program prints.
 import csv
 import printf
-import ./draw { Draw }
+import ./draw { Draw, Seed }
+import ./faults { Failure }
 import ./manifest { Batch }
 import ./odds { Terms }
+import ./verdict { Verdict }
 
 pub fn plan(batches: [Batch], terms: Terms) -> Text {
   var text = "", files = 0, sampled = 0
@@ -27,6 +29,55 @@ pub fn selection(draws: [Draw]) -> Text {
   }
 
   rows.take_text()
+}
+
+pub fn heading(seed: Seed, terms: Terms) -> Text {
+  """
+    Seed: {printable(seed)}
+    A batch with {terms.damage} or more of its files damaged is accepted at most {terms.risk} of the time.
+
+
+    """
+}
+
+pub fn verdict(draw: Draw, outcome: Verdict) -> Text {
+  batch = "{printable(draw.batch.name)} ({file_count(draw.batch.files.size)})"
+  sample_size = draw.sample_size.with_commas()
+  match outcome {
+    :accepted => "ACCEPTED {batch}: the sample of {sample_size} passed\n"
+    :failed_sample(passed_first, failure) => {
+      position = (passed_first + 1).with_commas()
+      "REJECTED {batch}: the sample of {sample_size} failed at read {position}\n  {line(failure)}"
+    }
+  }
+}
+
+pub data Totals { accepted: Int = 0, rejected: Int = 0, sample_reads: Int = 0 }
+
+pub fn Totals.add(edit self, draw: Draw, outcome: Verdict) {
+  if outcome is :accepted { @accepted += 1 } else { @rejected += 1 }
+  @sample_reads += outcome.reads(draw)
+}
+
+pub fn summary(totals: Totals) -> Text {
+  """
+
+    Batches: {totals.accepted.with_commas()} accepted, {totals.rejected.with_commas()} rejected
+    Files read: {totals.sample_reads.with_commas()} for samples
+
+    """
+}
+
+fn line(failure: Failure) -> Text {
+  fault = match failure.fault {
+    :missing => "missing"
+    :not_a_file => "not a regular file"
+    :wrong_size(found, listed) => "size is {found.with_commas()}, not {listed.with_commas()}"
+    :wrong_checksum(found, listed) => "CRC-32 is {found.hex(8)}, not {listed.hex(8)}"
+    :unreadable(reason) => "can't be read: {reason.error()}"
+  }
+
+  "{printable(failure.path)}: {fault}\n"
 }
 
 fn file_count(count: Int) -> Text { count.with_noun("file", "files") }

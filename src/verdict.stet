@@ -1,0 +1,41 @@
+// Accepts or rejects a batch.
+import io
+import ./contents
+import ./draw { Draw }
+import ./faults { Failure }
+
+pub type Verdict = accepted | failed_sample(passed_first: Size, Failure)
+
+// How many files were read to reach the verdict. They're the first of the draw.
+pub fn Verdict.reads(self, draw: Draw) -> Int {
+  match self {
+    :accepted => draw.sample_size
+    :failed_sample(passed_first, _) => passed_first + 1
+  }
+}
+
+pub fn decide(delivery: io.Folder, draw: Draw) -> Verdict {
+  // It reads the sample's files in order, each once, and no other file in place of one.
+  claim before contents.verify(_, file) {
+    contents.verify.calls.size < draw.sample_size
+      and file == draw.sample()[contents.verify.calls.size]
+  }
+
+  claim contents.verify.calls.size == result.reads(draw)
+
+  // It reads nothing more once a file has failed.
+  claim before contents.verify(_, _) {
+    every contents.verify(_, _) returned fault { fault is none }
+  }
+
+  // The batch is accepted exactly when nothing failed.
+  claim (result is :accepted) == every contents.verify(_, _) returned fault { fault is none }
+
+  for position, file in draw.sample() {
+    if contents.verify(delivery, file) is some(fault) {
+      return :failed_sample(position, Failure { path: file.path, fault })
+    }
+  }
+
+  :accepted
+}
