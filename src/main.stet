@@ -3,6 +3,7 @@ import cli
 import cores
 import io
 import ./draw { Draw, Seed }
+import ./inventory { Inventory }
 import ./manifest
 import ./odds { Risk, Terms }
 import ./percent { Percent }
@@ -41,6 +42,7 @@ CheckOptions is cli.Cli { seed as "--seed TEXT", jobs as "--jobs N" }
 
 const some_rejected: u8 = 1
 const could_not_run: u8 = 2
+const unlisted_names: u8 = 3
 
 fn load_draws(manifest_path: Path, seed: Seed, terms: Terms) -> List<Draw> {
   var draws = List<Draw>()
@@ -55,11 +57,12 @@ fn check(manifest_path: Path, delivery_path: Path, terms: Terms, options: CheckO
   draws = load_draws(manifest_path, options.seed, terms)
 
   io.write_stdout(report.heading(options.seed, terms))
+  stock = Inventory.of(delivery, draws, io.stat(manifest_path))
   totals = cores.fold(
     List.filled_by(draws.size, index => index),
     :in_order,
     Totals {},
-    index => (index, verdict.decide(delivery, draws[index])),
+    index => (index, verdict.decide(delivery, draws[index], stock)),
     (edit so_far, take decided) => {
       (index, outcome) = decided
       io.write_stdout(report.verdict(draws[index], outcome))
@@ -67,8 +70,9 @@ fn check(manifest_path: Path, delivery_path: Path, terms: Terms, options: CheckO
     },
   )
 
-  io.write_stdout(report.summary(totals))
-  if totals.rejected > 0 { some_rejected } else { 0 }
+  io.write_stdout(report.summary(totals, stock))
+  if totals.rejected > 0 { return some_rejected }
+  if stock.has_only_listed_names() { 0 } else { unlisted_names }
 }
 
 fn run(options: Options) -> u8 {

@@ -2,7 +2,9 @@
 import crc
 import file_details
 import system
-import server/scenarios { CommandResult, main_host, run_command, write_file }
+import server/scenarios {
+  CommandResult, main_host, read_file, remove_file, run_command, write_file,
+}
 
 fn with_tool(scene: fn()) { scenarios.run(main, autostart: false, scene) }
 
@@ -89,6 +91,7 @@ test "a sound delivery is accepted" with scenarios {
         ACCEPTED b (1 file): the sample of 1 passed
 
         Batches: 2 accepted, 0 rejected
+        Unlisted names: 0
         Files read: 6 for samples
 
         """,
@@ -124,6 +127,46 @@ test "a sampled file that can't be read is a failure, and isn't replaced" with s
     checked = run_check()
     expect checked.exit_code == 1
     expect checked.stdout.contains("failed at read 3\n  {path}: can't be read: access is denied\n")
+  })
+}
+
+test "any wrong name or size rejects its batch, with no sample read" with scenarios {
+  with_tool(() => {
+    deliver(pages("a", 2, 10) + pages("b", 1, 1))
+    remove_file("d/a/reel1/3.tif")
+    write_file("d/a/reel1/1.tif", "")
+    write_file("d/a/reel0/9.tif", "too long for this page")
+    checked = run_check()
+    expect checked.exit_code == 1
+    expect checked.stdout.ends_with("""
+      REJECTED a (20 files): 3 files failed on name or size
+        1 file in a/reel0/
+          a/reel0/9.tif: size is 22, not 13
+        2 files in a/reel1/
+          a/reel1/1.tif: size is 0, not 13
+          a/reel1/3.tif: missing
+      ACCEPTED b (1 file): the sample of 1 passed
+
+      Batches: 1 accepted, 1 rejected
+      Unlisted names: 0
+      Files read: 1 for samples
+
+      """)
+  })
+}
+
+test "an unlisted name rejects no batch, exits with 3, and can't forge a line" with scenarios {
+  with_tool(() => {
+    deliver(["a/1"])
+    write_file("d/m.csv", read_file("m.csv") else panic("deliver wrote it"))
+    expect run_command("check d/m.csv d {terms}").exit_code == 0
+
+    write_file("d/a/x\nACCEPTED b", "")
+    checked = run_command("check d/m.csv d {terms}")
+    expect checked.exit_code == 3
+    expect checked.stdout.contains(
+      "1 passed\nUNLISTED a/x\u{fffd}ACCEPTED b\n\nBatches: 1 accepted"
+    )
   })
 }
 

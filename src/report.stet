@@ -2,8 +2,9 @@
 import csv
 import printf
 import ./draw { Draw, Seed }
-import ./faults { Failure }
-import ./manifest { Batch }
+import ./faults { Failure, Fault }
+import ./inventory { Inventory }
+import ./manifest { Batch, split_path }
 import ./odds { Terms }
 import ./verdict { Verdict }
 
@@ -45,6 +46,8 @@ pub fn verdict(draw: Draw, outcome: Verdict) -> Text {
   sample_size = draw.sample_size.with_commas()
   match outcome {
     :accepted => "ACCEPTED {batch}: the sample of {sample_size} passed\n"
+    :failed_inventory(failures) =>
+      "REJECTED {batch}: {file_count(failures.size)} failed on name or size\n{by_folder(failures)}"
     :failed_sample(passed_first, failure) => {
       position = (passed_first + 1).with_commas()
       "REJECTED {batch}: the sample of {sample_size} failed at read {position}\n  {line(failure)}"
@@ -59,25 +62,48 @@ pub fn Totals.add(edit self, draw: Draw, outcome: Verdict) {
   @sample_reads += outcome.reads(draw)
 }
 
-pub fn summary(totals: Totals) -> Text {
-  """
+pub fn summary(totals: Totals, stock: Inventory) -> Text {
+  var text = ""
+  for path in stock.unlisted { text.add("UNLISTED {printable(path)}\n") }
+  for folder in stock.unsearched {
+    text.add("UNSEARCHED {folder_name(folder.path)}: {describe(folder.fault)}\n")
+  }
+
+  text + """
 
     Batches: {totals.accepted.with_commas()} accepted, {totals.rejected.with_commas()} rejected
+    Unlisted names: {stock.unlisted.size.with_commas()}
     Files read: {totals.sample_reads.with_commas()} for samples
 
     """
 }
 
-fn line(failure: Failure) -> Text {
-  fault = match failure.fault {
+// Lists the failures under their folders, with a count for each folder.
+fn by_folder(failures: [Failure]) -> Text {
+  var text = ""
+  sorted = failures.sorted_by(failure => split_path(failure.path))
+  for group in sorted.chunks_by(failure => split_path(failure.path).0) {
+    text.add("  {file_count(group.size)} in {folder_name(split_path(group[0].path).0)}\n")
+    for failure in group { text.add("    {line(failure)}") }
+  }
+
+  text
+}
+
+fn line(failure: Failure) -> Text { "{printable(failure.path)}: {describe(failure.fault)}\n" }
+
+fn describe(fault: Fault) -> Text {
+  match fault {
     :missing => "missing"
     :not_a_file => "not a regular file"
     :wrong_size(found, listed) => "size is {found.with_commas()}, not {listed.with_commas()}"
     :wrong_checksum(found, listed) => "CRC-32 is {found.hex(8)}, not {listed.hex(8)}"
     :unreadable(reason) => "can't be read: {reason.error()}"
   }
+}
 
-  "{printable(failure.path)}: {fault}\n"
+fn folder_name(path: Str) -> Text {
+  if path.is_empty() { "./" } else { "{printable(path)}/" }
 }
 
 fn file_count(count: Int) -> Text { count.with_noun("file", "files") }

@@ -3,18 +3,27 @@ import io
 import ./contents
 import ./draw { Draw }
 import ./faults { Failure }
+import ./inventory { Inventory }
 
-pub type Verdict = accepted | failed_sample(passed_first: Size, Failure)
+pub type Verdict =
+  | accepted
+  | failed_inventory(List<Failure>)
+  | failed_sample(passed_first: Size, Failure)
 
 // How many files were read to reach the verdict. They're the first of the draw.
 pub fn Verdict.reads(self, draw: Draw) -> Int {
   match self {
     :accepted => draw.sample_size
+    :failed_inventory(_) => 0
     :failed_sample(passed_first, _) => passed_first + 1
   }
 }
 
-pub fn decide(delivery: io.Folder, draw: Draw) -> Verdict {
+spec fn is_complete(draw: Draw, stock: Inventory) -> Bool {
+  every file in draw.batch.files { not stock.faults.has(file.path) }
+}
+
+pub fn decide(delivery: io.Folder, draw: Draw, stock: Inventory) -> Verdict {
   // It reads the sample's files in order, each once, and no other file in place of one.
   claim before contents.verify(_, file) {
     contents.verify.calls.size < draw.sample_size
@@ -25,11 +34,15 @@ pub fn decide(delivery: io.Folder, draw: Draw) -> Verdict {
 
   // It reads nothing more once a file has failed.
   claim before contents.verify(_, _) {
-    every contents.verify(_, _) returned fault { fault is none }
+    is_complete(draw, stock) and every contents.verify(_, _) returned fault { fault is none }
   }
 
   // The batch is accepted exactly when nothing failed.
-  claim (result is :accepted) == every contents.verify(_, _) returned fault { fault is none }
+  claim (result is :accepted)
+    == (is_complete(draw, stock) and every contents.verify(_, _) returned fault { fault is none })
+
+  known = stock.failures_among(draw.batch.files)
+  if not known.is_empty() { return :failed_inventory(known) }
 
   for position, file in draw.sample() {
     if contents.verify(delivery, file) is some(fault) {

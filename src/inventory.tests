@@ -1,0 +1,79 @@
+import file_details
+import system { FakeDisk }
+import ./manifest { Batch }
+import ./odds { Terms }
+import ./percent { Percent }
+
+with Fs, Disk, FileInfo, FileControl = FakeDisk.new()
+
+// The manifest lists each path with a size of 1.
+fn inventory_for(paths: [Text]) -> Inventory {
+  batch = Batch { name: "b", files: paths.map(path => File { path, size: 1, checksum: 0 }) }
+  terms = Terms { damage: Percent { parts: 0 }, risk: Percent { parts: 0 } }
+  Inventory.of(io.Folder.open_to_read("d"), [Draw(batch, "seed", terms)], io.stat("d/manifest"))
+}
+
+fn put(paths: [Text]) {
+  for path in paths { Fs.files["d/{path}"] = "x" }
+}
+
+type State = absent | sound | wrong_size
+data Place { is_listed: Bool, state: State }
+
+test "every listed file is confirmed, and every other is reported" (places: [Place; 5]) {
+  paths: List<Text> = ["a/2", "a/b/c/3", "a/b/c/4", "a-b/5", "1"]
+  anchors: List<Text> = ["a/b/c/anchor", "a-b/anchor"]
+  put(anchors)
+  var listed = copy anchors, faults = Map<Text, Fault>(), unlisted = List<Text>()
+  for index, place in places {
+    path = paths[index]
+    if place.state != :absent {
+      Fs.files["d/{path}"] = if place.state == :sound { "x" } else { "xx" }
+    }
+
+    if place.is_listed {
+      listed.push(path)
+      if place.state == :absent { faults[path] = :missing }
+      if place.state == :wrong_size { faults[path] = :wrong_size(2, 1) }
+    } else if place.state != :absent {
+      unlisted.push(path)
+    }
+  }
+
+  found = inventory_for(listed)
+  expect found.faults == faults and found.unlisted.sorted() == unlisted.sorted()
+}
+
+test "an unlisted folder is named once, and the manifest isn't named" {
+  put(["a/1", "a/extra/2", "a/extra/3", "manifest"])
+  expect inventory_for(["a/1"]) == Inventory { unlisted: ["a/extra/"] }
+}
+
+test "a folder or a link doesn't pass for a file, and no link is followed" {
+  put(["real/1", "folder/1"])
+  file_details.make_symlink("1", "d/real/link")
+  file_details.make_symlink("real", "d/linked")
+  expect inventory_for(["real/1", "real/link", "folder", "linked/1", "gone/1"]).faults
+    == Map.of_pairs([
+      ("real/link", Fault.not_a_file),
+      ("folder", :not_a_file),
+      ("linked/1", :unreadable(:link)),
+      ("gone/1", :missing),
+    ])
+}
+
+test "a name has to match exactly, even on a disk that ignores case" {
+  Fs.ignores_case = true
+  put(["page.TIF"])
+  expect inventory_for(["page.tif"])
+    == Inventory { faults: Map.of_pairs([("page.tif", Fault.missing)]), unlisted: ["page.TIF"] }
+}
+
+test "nothing is confirmed in a folder that can't be listed" {
+  put(["a/1"])
+  file_details.chmod("d/a", 0o100)
+  expect inventory_for(["a/1"]) == Inventory {
+    faults: Map.of_pairs([("a/1", Fault.unreadable(:denied))]),
+    unsearched: [Failure { path: "a", fault: :unreadable(:denied) }],
+  }
+}
