@@ -3,12 +3,13 @@ import cli
 import cores
 import io
 import ./draw { Draw, Seed }
+import ./examine
+import ./follow_up { Effort }
 import ./inventory { Inventory }
 import ./manifest
 import ./odds { Risk, Terms }
 import ./percent { Percent }
 import ./report { Totals }
-import ./verdict
 
 // Accepts or rejects each batch of a delivery by reading a random sample of its files.
 data Options {
@@ -27,8 +28,10 @@ data SelectOptions {
 }
 
 data CheckOptions {
-  seed: Seed,   // any text, chosen after the delivery has arrived
-  jobs: Jobs?,  // read at most N files at once (default: one for each core)
+  seed: Seed,            // any text, chosen after the delivery has arrived
+  follow_up: Size = 30,  // read N more files in each suspect folder, or 0 for no follow-up
+  folders: Size = 10,    // follow up at most N folders of a batch
+  jobs: Jobs?,           // read at most N files at once (default: one for each core)
 }
 
 type Jobs = Int where it >= 1
@@ -38,7 +41,10 @@ Options is cli.Cli {
 }
 
 SelectOptions is cli.Cli { seed as "--seed TEXT" }
-CheckOptions is cli.Cli { seed as "--seed TEXT", jobs as "--jobs N" }
+
+CheckOptions is cli.Cli {
+  seed as "--seed TEXT", follow_up as "--follow-up N", folders as "--folders N", jobs as "--jobs N"
+}
 
 const some_rejected: u8 = 1
 const could_not_run: u8 = 2
@@ -58,15 +64,16 @@ fn check(manifest_path: Path, delivery_path: Path, terms: Terms, options: CheckO
 
   io.write_stdout(report.heading(options.seed, terms))
   stock = Inventory.of(delivery, draws, io.stat(manifest_path))
+  effort = Effort { reads_per_folder: options.follow_up, most_folders: options.folders }
   totals = cores.fold(
     List.filled_by(draws.size, index => index),
     :in_order,
     Totals {},
-    index => (index, verdict.decide(delivery, draws[index], stock)),
-    (edit so_far, take decided) => {
-      (index, outcome) = decided
-      io.write_stdout(report.verdict(draws[index], outcome))
-      so_far.add(draws[index], outcome)
+    index => (index, examine.examine(delivery, draws[index], stock, effort)),
+    (edit so_far, take finished) => {
+      (index, examined) = finished
+      io.write_stdout(report.batch(draws[index], examined))
+      so_far.add(draws[index], examined)
     },
   )
 

@@ -92,7 +92,7 @@ test "a sound delivery is accepted" with scenarios {
 
         Batches: 2 accepted, 0 rejected
         Unlisted names: 0
-        Files read: 6 for samples
+        Files read: 6 for samples, 0 for follow-up
 
         """,
     }
@@ -140,16 +140,17 @@ test "any wrong name or size rejects its batch, with no sample read" with scenar
     expect checked.exit_code == 1
     expect checked.stdout.ends_with("""
       REJECTED a (20 files): 3 files failed on name or size
-        1 file in a/reel0/
+        1 file failed in a/reel0/
           a/reel0/9.tif: size is 22, not 13
-        2 files in a/reel1/
+        2 files failed in a/reel1/
           a/reel1/1.tif: size is 0, not 13
           a/reel1/3.tif: missing
+        Follow-up reads, which aren't part of the odds: 0 of 17 failed
       ACCEPTED b (1 file): the sample of 1 passed
 
       Batches: 1 accepted, 1 rejected
       Unlisted names: 0
-      Files read: 1 for samples
+      Files read: 1 for samples, 17 for follow-up
 
       """)
   })
@@ -175,5 +176,52 @@ test "a delivery that isn't there gets no verdict" with scenarios {
     deliver(["a/1"])
     expect run_command("check m.csv x {terms}")
       == CommandResult { exit_code: 2, stderr: "spotcheck: \"x\": no such file or folder\n" }
+  })
+}
+
+// Four reels of 25 pages, of which the second is ruined.
+fn deliver_with_ruined_reel() {
+  deliver(pages("a", 4, 25))
+  for page in 0..25 { damage("a/reel1/{page}.tif") }
+}
+
+test "follow-up reads find a ruined folder" with scenarios {
+  with_tool(() => {
+    deliver_with_ruined_reel()
+    expect run_check().stdout.contains("""
+        Follow-up reads, which aren't part of the odds: 24 of 48 failed
+          CLUSTER in a/reel1/: 24 of 24 failed there, 0 of 24 failed elsewhere
+          24 files failed in a/reel1/
+      """)
+  })
+}
+
+test "damage that's everywhere is no cluster, and no file is read twice" with scenarios {
+  with_tool(() => {
+    paths = pages("a", 4, 10)
+    deliver(paths)
+    for path in paths { damage(path) }
+    printed = run_check().stdout
+    expect printed.count("No clear cluster in") == 4 and not printed.contains("CLUSTER")
+    expect paths.all(path => printed.count("{path}: CRC-32") == 1)
+    expect printed.ends_with("Files read: 1 for samples, 39 for follow-up\n")
+    expect run_check("--folders 1").stdout
+      .contains("Not followed up: 3 more folders with a failure")
+  })
+}
+
+test "follow-up reads change no verdict and no odds" with scenarios {
+  with_tool(() => {
+    deliver_with_ruined_reel()
+    seed = each(1..=8)
+    command = "check m.csv d --damage 50% --risk 20% --seed {seed} --follow-up"
+    without = run_command("{command} 0")
+    thorough = run_command("{command} {each(1, 1000)}")
+    (verdicts, _) = without.stdout.cut_text("\nBatches:")
+    expect thorough.exit_code == without.exit_code and thorough.stdout.starts_with(verdicts)
+    expect thorough.stdout.contains(
+      without.stdout[verdicts.size..].trim_suffix("0 for follow-up\n")
+    )
+    expect without.stdout.ends_with(", 0 for follow-up\n")
   })
 }

@@ -1,8 +1,11 @@
 // Words what the program prints.
 import csv
 import printf
+import ./cluster { Tally }
 import ./draw { Draw, Seed }
+import ./examine { Examined }
 import ./faults { Failure, Fault }
+import ./follow_up { FollowUp }
 import ./inventory { Inventory }
 import ./manifest { Batch, split_path }
 import ./odds { Terms }
@@ -41,25 +44,61 @@ pub fn heading(seed: Seed, terms: Terms) -> Text {
     """
 }
 
-pub fn verdict(draw: Draw, outcome: Verdict) -> Text {
-  batch = "{printable(draw.batch.name)} ({file_count(draw.batch.files.size)})"
+pub fn batch(draw: Draw, examined: Examined) -> Text {
+  verdict_text(draw, examined.verdict) + (examined.follow_up.map(follow_up_text) else "")
+}
+
+fn verdict_text(draw: Draw, outcome: Verdict) -> Text {
+  title = "{printable(draw.batch.name)} ({file_count(draw.batch.files.size)})"
   sample_size = draw.sample_size.with_commas()
   match outcome {
-    :accepted => "ACCEPTED {batch}: the sample of {sample_size} passed\n"
+    :accepted => "ACCEPTED {title}: the sample of {sample_size} passed\n"
     :failed_inventory(failures) =>
-      "REJECTED {batch}: {file_count(failures.size)} failed on name or size\n{by_folder(failures)}"
+      "REJECTED {title}: {file_count(failures.size)} failed on name or size\n{by_folder(failures)}"
     :failed_sample(passed_first, failure) => {
       position = (passed_first + 1).with_commas()
-      "REJECTED {batch}: the sample of {sample_size} failed at read {position}\n  {line(failure)}"
+      "REJECTED {title}: the sample of {sample_size} failed at read {position}\n  {line(failure)}"
     }
   }
 }
 
-pub data Totals { accepted: Int = 0, rejected: Int = 0, sample_reads: Int = 0 }
+fn follow_up_text(found: FollowUp) -> Text {
+  all = Tally { reads: found.reads, failed: found.failures.size }
+  var text = "  Follow-up reads, which aren't part of the odds: {failed_share(all)}\n"
+  for suspect in found.suspects {
+    finding = match suspect.finding {
+      :cluster => "CLUSTER in"
+      :no_clear_cluster => "No clear cluster in"
+      :nothing_to_compare => "Nothing to compare for"
+    }
 
-pub fn Totals.add(edit self, draw: Draw, outcome: Verdict) {
-  if outcome is :accepted { @accepted += 1 } else { @rejected += 1 }
-  @sample_reads += outcome.reads(draw)
+    counts = "{failed_share(suspect.inside)} there, {failed_share(suspect.outside)} elsewhere"
+    text.add("    {finding} {folder_name(suspect.folder)}: {counts}\n")
+  }
+
+  if found.suspects_left_out > 0 {
+    left_out = found.suspects_left_out.with_noun("more folder", "more folders")
+    text.add("    Not followed up: {left_out} with a failure (see --folders)\n")
+  }
+
+  text + by_folder(found.failures, indent: "    ")
+}
+
+fn failed_share(tally: Tally) -> Text {
+  "{tally.failed.with_commas()} of {tally.reads.with_commas()} failed"
+}
+
+pub data Totals {
+  accepted: Int = 0,
+  rejected: Int = 0,
+  sample_reads: Int = 0,
+  follow_up_reads: Int = 0,
+}
+
+pub fn Totals.add(edit self, draw: Draw, examined: Examined) {
+  if examined.verdict is :accepted { @accepted += 1 } else { @rejected += 1 }
+  @sample_reads += examined.verdict.reads(draw)
+  if examined.follow_up is some(found) { @follow_up_reads += found.reads }
 }
 
 pub fn summary(totals: Totals, stock: Inventory) -> Text {
@@ -73,18 +112,20 @@ pub fn summary(totals: Totals, stock: Inventory) -> Text {
 
     Batches: {totals.accepted.with_commas()} accepted, {totals.rejected.with_commas()} rejected
     Unlisted names: {stock.unlisted.size.with_commas()}
-    Files read: {totals.sample_reads.with_commas()} for samples
+    Files read: {totals.sample_reads.with_commas()} for samples, {totals.follow_up_reads.with_commas()} for follow-up
 
     """
 }
 
 // Lists the failures under their folders, with a count for each folder.
-fn by_folder(failures: [Failure]) -> Text {
+fn by_folder(failures: [Failure], indent: Str = "  ") -> Text {
   var text = ""
   sorted = failures.sorted_by(failure => split_path(failure.path))
   for group in sorted.chunks_by(failure => split_path(failure.path).0) {
-    text.add("  {file_count(group.size)} in {folder_name(split_path(group[0].path).0)}\n")
-    for failure in group { text.add("    {line(failure)}") }
+    text.add(
+      "{indent}{file_count(group.size)} failed in {folder_name(split_path(group[0].path).0)}\n"
+    )
+    for failure in group { text.add("{indent}  {line(failure)}") }
   }
 
   text

@@ -1,0 +1,23 @@
+// Takes one batch from its draw to its result.
+import io
+import ./draw { Draw }
+import ./follow_up { Effort, FollowUp }
+import ./inventory { Inventory }
+import ./verdict { Verdict }
+
+pub data Examined { verdict: Verdict, follow_up: FollowUp? }
+
+pub fn examine(delivery: io.Folder, draw: Draw, stock: Inventory, effort: Effort) -> Examined {
+  // The verdict is reached once, before any follow-up read, and is passed on as it was.
+  claim verdict.decide.calls.size == 1
+  claim before follow_up.investigate(_, _, _, _, _) { verdict.decide returned _ }
+  claim any verdict.decide(_, drawn, found) returned decided {
+    drawn == draw and identical(found, stock) and result.verdict == decided
+  }
+
+  outcome = verdict.decide(delivery, draw, stock)
+  Examined {
+    verdict: outcome,
+    follow_up: follow_up.investigate(delivery, draw, stock, outcome, effort),
+  }
+}
