@@ -1,0 +1,52 @@
+"""Helpers for the scripts that run the built program, which $PROGRAM names."""
+import os
+import subprocess
+import time
+import zlib
+
+
+def run(*arguments, timeout=60):
+    return subprocess.run(
+        [os.environ["PROGRAM"], *arguments], capture_output=True, text=True, timeout=timeout
+    )
+
+
+def check(*options, timeout=60):
+    return run("check", "manifest.csv", "delivery", *options, timeout=timeout)
+
+
+def write(path, contents):
+    with open(f"delivery/{path}", "wb") as file:
+        file.write(contents)
+
+
+def deliver(batches, reels, pages, contents=b"a scanned page"):
+    """Writes manifest.csv and a sound delivery, with paths such as b0/reel0/0.tif."""
+    size_and_checksum = f"{len(contents)},{zlib.crc32(contents):08x}"
+    with open("manifest.csv", "w") as manifest:
+        print("batch,path,size,crc32", file=manifest)
+        for batch in range(batches):
+            for reel in range(reels):
+                os.makedirs(f"delivery/b{batch}/reel{reel}")
+                for page in range(pages):
+                    path = f"b{batch}/reel{reel}/{page}.tif"
+                    write(path, contents)
+                    print(f"b{batch},{path},{size_and_checksum}", file=manifest)
+
+
+def check_at_scale(batches):
+    """Checks batches of 10,000 files, in which one file is lost and 5% of one batch is ruined."""
+    deliver(batches, reels=20, pages=500, contents=b"")
+    os.remove("delivery/b0/reel3/7.tif")
+    with open("manifest.csv") as sound, open("changed.csv", "w") as changed:
+        for row in sound:
+            changed.write(row.replace(",00000000", ",00000001") if ",b1/reel5/" in row else row)
+    os.rename("changed.csv", "manifest.csv")
+
+    start = time.monotonic()
+    result = check("--damage", "1%", "--risk", "5%", "--seed", "1", timeout=3600)
+    print(f"checked {batches * 10_000:,} files in {time.monotonic() - start:.1f} s")
+    assert result.returncode == 1, result.stderr
+    assert result.stdout.count("(10,000 files): the sample of 294 passed") == batches - 2
+    assert "b0/reel3/7.tif: missing" in result.stdout
+    assert result.stdout.count("CLUSTER") == 1 and "CLUSTER in b1/reel5/" in result.stdout

@@ -1,0 +1,42 @@
+#!/usr/bin/env python3
+"""Puts pipes, links and odd names in a delivery on a real disk, which must stay as it was."""
+import os
+import sys
+
+sys.dont_write_bytecode = True
+from deliveries import check, deliver
+
+
+def snapshot():
+    paths = [os.path.join(top, name) for top, folders, files in os.walk("delivery")
+             for name in folders + files]
+    return {path: (os.lstat(path).st_size, os.lstat(path).st_ctime_ns) for path in paths}
+
+
+deliver(batches=4, reels=1, pages=2)
+os.remove("delivery/b0/reel0/0.tif")
+os.mkfifo("delivery/b0/reel0/0.tif")
+
+# These links lead to sound files, but those are outside the delivery.
+os.rename("delivery/b1/reel0/0.tif", "outside.tif")
+os.symlink("../../../outside.tif", "delivery/b1/reel0/0.tif")
+os.rename("delivery/b2/reel0", "outside")
+os.symlink("../../outside", "delivery/b2/reel0")
+
+open(b"delivery/b3/caf\xe9", "w").close()
+
+before = snapshot()
+result = check("--damage", "0%", "--risk", "0%", "--seed", "1")
+print(result.stdout)
+assert result.returncode == 1, result.stderr
+for line in [
+    "b0/reel0/0.tif: not a regular file",
+    "b1/reel0/0.tif: not a regular file",
+    "REJECTED b2 (2 files): 2 files failed on name or size",
+    "UNSEARCHED b2/reel0/",
+    "ACCEPTED b3 (2 files): the sample of 2 passed",
+    "UNLISTED b3/caf\ufffd",
+    "Batches: 1 accepted, 3 rejected",
+]:
+    assert line in result.stdout, line
+assert snapshot() == before
