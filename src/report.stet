@@ -36,9 +36,10 @@ pub fn selection(draws: [Draw]) -> Text {
 }
 
 pub fn heading(seed: Seed, terms: Terms) -> Text {
+  share = if terms.damage.parts == 0 { "any" } else { "{terms.damage} or more" }
   """
     Seed: {printable(seed)}
-    A batch with {terms.damage} or more of its files damaged is accepted at most {terms.risk} of the time.
+    A batch with {share} of its files damaged is accepted at most {terms.risk} of the time.
 
 
     """
@@ -139,6 +140,7 @@ fn describe(fault: Fault) -> Text {
     :not_a_file => "not a regular file"
     :wrong_size(found, listed) => "size is {found.with_commas()}, not {listed.with_commas()}"
     :wrong_checksum(found, listed) => "CRC-32 is {found.hex(8)}, not {listed.hex(8)}"
+    :unreadable(:other) => "can't be read: the disk or the system reported an error"
     :unreadable(reason) => "can't be read: {reason.error()}"
   }
 }
