@@ -7,10 +7,14 @@ import ./percent { Percent }
 with Fs, Disk, FileInfo, FileControl = FakeDisk.new()
 
 // The manifest lists each path with a size of 1.
-fn inventory_for(paths: [Text]) -> Inventory {
+fn draws_for(paths: [Text]) -> List<Draw> {
   batch = Batch { name: "b", files: paths.map(path => File { path, size: 1, checksum: 0 }) }
   terms = Terms { damage: Percent { parts: 0 }, risk: Percent { parts: 0 } }
-  Inventory.of(io.Folder.open_to_read("d"), [Draw(batch, "seed", terms)], io.stat("d/manifest"))
+  [Draw(batch, "seed", terms)]
+}
+
+fn inventory_for(paths: [Text]) -> Inventory {
+  Inventory.of(io.Folder.open_to_read("d"), draws_for(paths), io.stat("d/manifest"))
 }
 
 fn put(paths: [Text]) {
@@ -76,4 +80,13 @@ test "nothing is confirmed in a folder that can't be listed" {
     faults: Map.of_pairs([("a/1", Fault.unreadable(:denied))]),
     unsearched: [Failure { path: "a", fault: :unreadable(:denied) }],
   }
+}
+
+test "whichever call fails, no wrong size or unlisted name goes unmentioned" {
+  put(["a/b/1", "a/b/extra"])
+  Fs.files["d/a/b/2"] = "xx"
+  delivery = io.Folder.open_to_read("d")
+  Fs.failing_calls = [each(0..40)]
+  found = Inventory.of(delivery, draws_for(["a/b/1", "a/b/2"]), none)
+  expect found.faults.has("a/b/2") and not found.has_only_listed_names()
 }

@@ -97,6 +97,8 @@ fn run(options: Options) -> u8 {
 }
 
 fn main() -> u8 {
+  claim never uses files except [files.read]
+
   options = cli.read<Options>("spotcheck") catch e { return cli.report(e) }
   run(options) catch e {
     match e {
