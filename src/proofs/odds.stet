@@ -32,7 +32,6 @@ proof fn counts_can_swap(files: Int, damaged: Int, sample: Int, risk: Percent) {
   draws_split(files, damaged, sample)
   draws_split(files, sample, damaged)
   draws_are_positive(files, damaged)
-  draws_are_positive(files, sample)
   equal_chances(
     draws(files - damaged, sample),
     draws(files, sample),
@@ -62,8 +61,5 @@ proof fn smaller_is_riskier(files: Int, damaged: Int, sample: Int, risk: Percent
   require damaged >= 0, 0 <= sample <= files, not is_within_risk(files, damaged, sample, risk)
   claim every smaller in 0..=sample { not is_within_risk(files, damaged, smaller, risk) }
 
-  if sample > 0 {
-    prove not is_within_risk(files, damaged, sample - 1, risk)
-    smaller_is_riskier(files, damaged, sample - 1, risk)
-  }
+  if sample > 0 { smaller_is_riskier(files, damaged, sample - 1, risk) }
 }
