@@ -27,10 +27,11 @@ pub fn decide(delivery: io.Folder, draw: Draw, stock: Inventory) -> Verdict {
   // It reads the sample's files in order, each once, and no other file in place of one.
   claim before contents.verify(_, file) {
     contents.verify.calls.size < draw.sample_size
-      and file == draw.sample()[contents.verify.calls.size]
+      and file == draw.batch.files[contents.verify.calls.size]
   }
 
   claim contents.verify.calls.size == result.reads(draw)
+  claim if result is :accepted { contents.verify.calls.size == draw.sample_size }
 
   // It reads nothing more once a file has failed.
   claim before contents.verify(_, _) {
