@@ -22,6 +22,8 @@ pub fn verify(delivery: io.Folder, file: File) -> Fault? {
 // The open follows no link and refuses a pipe, so a delivery can't lead elsewhere or hang the
 // check.
 fn measure(delivery: io.Folder, path: Str) -> Measured {
+  claim if succeeds { io.File.fail_if_changed returned _ }
+
   file = delivery.open(path)
   var found = Measured { size: 0, checksum: 0 }
   file.fail_if_changed(() => file.read_with(chunk => {

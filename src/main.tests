@@ -1,9 +1,10 @@
 // These tests run the real main on a simulated machine.
 import crc
 import file_details
+import sim
 import system
 import server/scenarios {
-  CommandResult, main_host, read_file, remove_file, run_command, write_file,
+  CommandResult, main_host, read_file, remove_file, run_command, wait, write_file,
 }
 
 fn with_tool(scene: fn()) { scenarios.run(main, autostart: false, scene) }
@@ -223,5 +224,34 @@ test "follow-up reads change no verdict and no odds" with scenarios {
       without.stdout[verdicts.size..].trim_suffix("0 for follow-up\n")
     )
     expect without.stdout.ends_with(", 0 for follow-up\n")
+  })
+}
+
+// The new bytes are the same as the old, so only the change itself can fail the file.
+test "a file that changes while it's read is a failure" with scenarios {
+  with_tool(() => {
+    deliver(["a/1"])
+    var outcomes = List<Text>()
+    for operation in 1..100 {
+      (checked, rewritten) = sim.pause_at_file_operation(
+        operation,
+        1m,
+        () => run_check(),
+        _ => {
+          wait(1s)
+          write_file("d/a/1", "a/1")
+        },
+      )
+
+      outcomes.push(checked.stdout.lines()[3..5].join("\n"))
+      if rewritten is none { break }
+    }
+
+    // The file is rewritten before its read, then during it, and then after it.
+    accepted = "ACCEPTED a (1 file): the sample of 1 passed\n"
+    rejected = "REJECTED a (1 file): the sample of 1 failed at read 1\n"
+      + "  a/1: can't be read: it has changed since it was read"
+    outcomes.dedup()
+    expect outcomes == [accepted, rejected, accepted]
   })
 }
