@@ -6,11 +6,26 @@ import ./manifest { File }
 
 data Measured { size: Int, checksum: u32 }
 
+// True if these are the size and the CRC-32 of the named file, unless it changed between reads.
+spec fn describes(name: Str, size: Int, checksum: u32) -> Bool {
+  every contents: List<u8> {
+    if io.holds(name, contents) {
+      size == contents.size and checksum == crc.crc32_of(0, contents)
+    }
+  }
+}
+
 // Returns none if the file is sound. It can't fail, so a caller has no error that it could skip.
 pub fn verify(delivery: io.Folder, file: File) -> Fault? {
+  claim never uses files except [files.read]
   claim measure.calls.size == 1
   claim (result is none) == any measure(_, path) returned found {
     path == file.path and found.size == file.size and found.checksum == file.checksum
+  }
+
+  // A file whose bytes don't match the manifest never passes.
+  claim if result is none {
+    describes(delivery.name_of(file.path), file.size, file.checksum)
   }
 
   found = measure(delivery, file.path) catch e { return Fault.of_error(e.reason) }
@@ -23,13 +38,43 @@ pub fn verify(delivery: io.Folder, file: File) -> Fault? {
 // check.
 fn measure(delivery: io.Folder, path: Str) -> Measured {
   claim if succeeds { io.File.fail_if_changed returned _ }
+  claim if succeeds {
+    describes(delivery.name_of(path), result.size, result.checksum)
+  }
 
   file = delivery.open(path)
-  var found = Measured { size: 0, checksum: 0 }
-  file.fail_if_changed(() => file.read_with(chunk => {
-    found.size += chunk.size
-    found.checksum = crc.crc32(found.checksum, chunk)
-  }))
+  file.fail_if_changed(() => read_through(file))
+}
 
-  found
+fn read_through(file: io.File) -> Measured {
+  claim if succeeds { describes(file.name, result.size, result.checksum) }
+
+  // Stopping at the first size keeps a file that grows from holding up the check.
+  size = file.size()
+  var input = file.reader(max_bytes: size), checksum: u32 = 0
+  proof crc.crc32_of_concatenation(0, [], [])
+  while input.fill(1) > 0 {
+    invariant input.name == file.name and input.end == size
+    invariant every contents: List<u8> {
+      if io.holds(file.name, contents) {
+        size == contents.size
+          and input.position() <= contents.size
+          and checksum == crc.crc32_of(0, contents[..input.position()])
+      }
+    }
+
+    prove every contents: List<u8> {
+      if io.holds(file.name, contents) {
+        crc.crc32_of(checksum, input.buffered())
+          == crc.crc32_of(0, contents[..input.position() + input.buffered().size])
+      }
+    } by {
+      crc.crc32_of_concatenation(0, contents[..input.position()], input.buffered())
+    }
+
+    checksum = crc.crc32(checksum, input.buffered())
+    input.skip(input.buffered().size)
+  }
+
+  Measured { size: input.position(), checksum }
 }

@@ -227,31 +227,42 @@ test "follow-up reads change no verdict and no odds" with scenarios {
   })
 }
 
-// The new bytes are the same as the old, so only the change itself can fail the file.
+// Checks a delivery of one file again and again, and rewrites that file one file operation later
+// each time. Returns what went wrong with it, or "accepted", leaving out repeats in a row.
+fn outcomes_of_rewriting(contents: Str) -> List<Text> {
+  var outcomes = List<Text>()
+  for operation in 1..100 {
+    deliver(["a/1"])
+    (checked, rewritten) = sim.pause_at_file_operation(
+      operation,
+      1m,
+      () => run_check(),
+      _ => {
+        wait(1s)
+        write_file("d/a/1", contents)
+      },
+    )
+
+    (_, fault) = checked.stdout.cut_text("a/1: ")
+    expect checked.exit_code == if fault is none { 0 } else { 1 }
+    outcomes.push((fault else "accepted").cut('\n').0)
+    if rewritten is none { break }
+  }
+
+  outcomes.dedup()
+  outcomes
+}
+
 test "a file that changes while it's read is a failure" with scenarios {
   with_tool(() => {
-    deliver(["a/1"])
-    var outcomes = List<Text>()
-    for operation in 1..100 {
-      (checked, rewritten) = sim.pause_at_file_operation(
-        operation,
-        1m,
-        () => run_check(),
-        _ => {
-          wait(1s)
-          write_file("d/a/1", "a/1")
-        },
-      )
+    changed = "can't be read: it has changed since it was read"
 
-      outcomes.push(checked.stdout.lines()[3..5].join("\n"))
-      if rewritten is none { break }
-    }
+    // These bytes are the same as the old ones, so only the change itself can fail the file.
+    expect outcomes_of_rewriting("a/1") == ["accepted", changed, "accepted"]
+    expect outcomes_of_rewriting("a/1 and more") == ["size is 12, not 3", changed, "accepted"]
 
-    // The file is rewritten before its read, then during it, and then after it.
-    accepted = "ACCEPTED a (1 file): the sample of 1 passed\n"
-    rejected = "REJECTED a (1 file): the sample of 1 failed at read 1\n"
-      + "  a/1: can't be read: it has changed since it was read"
-    outcomes.dedup()
-    expect outcomes == [accepted, rejected, accepted]
+    // A read that finds the file shorter than it was fails as busy.
+    expect outcomes_of_rewriting("a")
+      == ["size is 1, not 3", changed, "can't be read: it's busy", changed, "accepted"]
   })
 }
