@@ -7,10 +7,27 @@ pub type Seed = Text where not it.is_empty(), "can't be empty"
 
 // A file's place in the draw: the first 8 bytes of the SHA-256 of the seed, a line feed and the
 // path. Anyone can check that with standard tools. Changing it would change past selections.
+spec fn published_lot(seed: Str, path: Str) -> Int {
+  big_endian(sha256.sha256_of(seed.bytes + ['\n'] + path.bytes)[..8])
+}
+
+spec fn is_in_drawn_order(files: [File], seed: Str) -> Bool {
+  every at in 1..files.size {
+    published_lot(seed, files[at - 1].path) <= published_lot(seed, files[at].path)
+  }
+}
+
 fn lot(seed: Seed, path: Str) -> u64 {
+  claim result == published_lot(seed, path)
+
   var hash = sha256.Sha256.new()
+  spec empty = hash
   hash.add(seed)
+  proof hash.add_appends_input(empty, [], seed.bytes)
+  spec seeded = hash
   hash.add("\n")
+  proof hash.add_appends_input(seeded, seed.bytes, ['\n'])
+  proof hash.digest_after_matches_spec(seed.bytes + ['\n'], path.bytes)
   hash.digest_with(path).load_be64(0)
 }
 
@@ -21,6 +38,8 @@ pub type Draw { pub readonly batch: Batch, pub readonly sample_size: Size }
 
 pub fn Draw.new(take batch: Batch, seed: Seed, terms: Terms) -> Draw uses nothing {
   claim is_permutation(result.batch.files, old batch.files)
+  claim is_in_drawn_order(result.batch.files, seed)
+  claim result.batch.name == old batch.name
   claim result.sample_size == odds.sample_size(old batch.files.size, terms)
 
   batch.files.sort_by(file => lot(seed, file.path))
@@ -28,4 +47,8 @@ pub fn Draw.new(take batch: Batch, seed: Seed, terms: Terms) -> Draw uses nothin
   Draw { batch, sample_size }
 }
 
-pub fn Draw.sample(self) -> [File] { @batch.files[..@sample_size] }
+pub fn Draw.sample(self) -> [File] {
+  claim result.size == @sample_size and result.is_prefix_of(@batch.files)
+
+  @batch.files[..@sample_size]
+}

@@ -51,6 +51,14 @@ const could_not_run: u8 = 2
 const unlisted_names: u8 = 3
 
 fn load_draws(manifest_path: Path, seed: Seed, terms: Terms) -> List<Draw> {
+  // Every batch of the manifest is drawn, with this seed and these terms.
+  claim if succeeds {
+    any manifest.load(_) returned batches {
+      result.size == batches.size
+        and every at, batch in batches { result[at] == Draw(batch, seed, terms) }
+    }
+  }
+
   var draws = List<Draw>()
   for batch in take manifest.load(manifest_path) { draws.push(Draw(batch, seed, terms)) }
   draws
@@ -83,6 +91,15 @@ fn check(manifest_path: Path, delivery_path: Path, terms: Terms, options: CheckO
 }
 
 fn run(options: Options) -> u8 {
+  // The seed and the terms are those on the command line.
+  claim before load_draws(_, seed, terms) {
+    terms.damage == options.damage and terms.risk == options.risk and match options.command {
+      :plan(_) => false
+      :select(_, chosen) => seed == chosen.seed
+      :check(_, _, chosen) => seed == chosen.seed
+    }
+  }
+
   terms = Terms { damage: options.damage, risk: options.risk }
   match options.command {
     :plan(listing) => io.write_stdout(report.plan(manifest.load(listing.path()), terms))
