@@ -48,8 +48,18 @@ pub fn split_path(path: Str) -> (Str, Str) {
 pub fn File.folder(self) -> Str { split_path(@path).0 }
 pub fn File.name(self) -> Str { split_path(@path).1 }
 
+spec fn has_no_repeats(batches: [Batch]) -> Bool {
+  every path: Text { times_listed(batches, path) <= 1 }
+}
+
+spec fn times_listed(batches: [Batch], path: Str) -> Int {
+  batches.sum(batch => batch.files.count(file => file.path == path))
+}
+
 // Returns the batches in the order in which the manifest first names them.
 pub fn load(path: Path) -> List<Batch> {
+  claim if succeeds { has_no_repeats(result) }
+
   var input = io.reader(path)
   parse(() => input.read_until('\n'))
 }
@@ -98,9 +108,20 @@ fn parse_checksum(text: Str) -> u32? {
 
 // A repeated file would count twice toward a sample, and make the stated odds false.
 fn refuse_repeats(batches: [Batch]) {
+  claim if succeeds { has_no_repeats(batches) }
+
   var paths = Set<Str>()
-  for batch in batches {
-    for file in batch.files {
+  for done, batch in batches {
+    invariant every path: Text {
+      times_listed(batches[..done], path) == if paths.has(path) { 1 } else { 0 }
+    }
+
+    for at, file in batch.files {
+      invariant every path: Text {
+        times_listed(batches[..done], path) + batch.files[..at].count(seen => seen.path == path)
+          == if paths.has(path) { 1 } else { 0 }
+      }
+
       if paths.has(file.path) { fail Invalid.listed_twice(file.path) }
       paths.add(file.path)
     }

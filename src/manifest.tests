@@ -48,3 +48,41 @@ test "a manifest that's empty, cut short or repeats a file is refused" {
   expect parse_rows("b,\"x") fails Invalid.bad_csv(2, :unclosed_quote)
   expect parse_rows("a,x,1,00000000\nb,x,1,00000000\n") fails Invalid.listed_twice("x")
 }
+
+// There are few names, so that rows often share a batch or repeat a path.
+type FewBatches = Int where 0 <= it <= 2
+type FewPaths = Int where 0 <= it <= 9
+data Row { batch: FewBatches, path: FewPaths, size: Size, checksum: u32 }
+type Rows = List<Row> where 1 <= it.size <= 6
+
+test "every row ends up in its batch, unless a path is listed twice" (rows: Rows) {
+  var text = "", batches = List<Batch>(), paths = List<Text>(), repeated = List<Text>()
+  for row in rows {
+    (name, path) = ("b{row.batch}", "reel/{row.path}")
+    text.add("{name},{path},{row.size},{Int(row.checksum).hex(8)}\n")
+    if paths.has(path) { repeated.push(path) }
+    paths.push(path)
+
+    file = File { path, size: row.size, checksum: row.checksum }
+    if batches.find_where(batch => batch.name == name) is some(at) {
+      batches[at].files.push(file)
+    } else {
+      batches.push(Batch { name, files: [file] })
+    }
+  }
+
+  parsed = parse_rows(text) catch Invalid.listed_twice(path) {
+    expect repeated.has(path)
+    return
+  }
+
+  expect repeated.is_empty() and parsed == batches
+}
+
+test "a refusal says what's wrong, on one line" {
+  expect "{Invalid.no_files}" == "it lists no files"
+  expect "{Invalid.missing_column(:crc32)}" == "the first line names no column crc32"
+  expect "{Invalid.listed_twice("x\ny")}" == `"x\x0ay" is listed twice`
+  expect "{Invalid.bad_csv(2, :wrong_cell_count)}"
+    == "line 2: a row has a different number of cells than the header"
+}
