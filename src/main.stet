@@ -10,6 +10,7 @@ import ./manifest
 import ./odds { Risk, Terms }
 import ./percent { Percent }
 import ./report { Totals }
+import ./verdict
 
 // Accepts or rejects each batch of a delivery by reading a random sample of its files.
 data Options {
@@ -66,6 +67,11 @@ fn load_draws(manifest_path: Path, seed: Seed, terms: Terms) -> List<Draw> {
 
 // Prints each batch as soon as it and those before it are decided, since a run can take hours.
 fn check(manifest_path: Path, delivery_path: Path, terms: Terms, options: CheckOptions) -> u8 {
+  // No batch is judged until every one of its files has been looked for.
+  claim before verdict.decide(_, draw, stock) {
+    every file in draw.batch.files { stock.accounts_for(file) }
+  }
+
   if options.jobs is some(jobs) { cores.at_most(jobs) }
   delivery = io.Folder.open_to_read(delivery_path)
   draws = load_draws(manifest_path, options.seed, terms)

@@ -41,12 +41,28 @@ fn is_relative_path(path: Str) -> Bool {
 
 // Returns the folder and the last name of a path. The delivery's own folder is "".
 pub fn split_path(path: Str) -> (Str, Str) {
+  claim not result.1.has('/')
+  claim if path.has('/') {
+    result.0.bytes + ['/'] + result.1.bytes == path.bytes
+  } else {
+    result.0.is_empty() and result.1 == path
+  }
+
   (before, after) = path.cut_last('/')
   if after is some(name) { (before, name) } else { ("", path) }
 }
 
 pub fn File.folder(self) -> Str { split_path(@path).0 }
 pub fn File.name(self) -> Str { split_path(@path).1 }
+
+// The claims on the inventory find a file by its folder and its name.
+pub proof fn folder_and_name_make_the_path(file: File) {
+  claim if file.path.has('/') {
+    file.folder().bytes + ['/'] + file.name().bytes == file.path.bytes
+  } else {
+    file.folder().is_empty() and file.name() == file.path
+  }
+}
 
 spec fn has_no_repeats(batches: [Batch]) -> Bool {
   every path: Text { times_listed(batches, path) <= 1 }
