@@ -7,6 +7,8 @@ test judge {
   tally(0, 30), tally(200, 300), 2         => :no_clear_cluster  // It's better than the rest.
   tally(2, 30), tally(0, 300), 5           => :cluster
   tally(2, 30), tally(0, 300), 1000        => :no_clear_cluster  // Some folder would be so unlucky.
+  tally(1, 1), tally(0, 999), 49           => :cluster  // The chance is 0.1%, or 4.9% for all.
+  tally(1, 1), tally(0, 999), 51           => :no_clear_cluster
   tally(9000, 9000), tally(0, 90_000), 100 => :cluster
   tally(5, 5), tally(0, 0), 1              => :nothing_to_compare
   tally(0, 0), tally(5, 5), 2              => :nothing_to_compare

@@ -211,6 +211,19 @@ test "damage that's everywhere is no cluster, and no file is read twice" with sc
   })
 }
 
+test "a follow-up reads 30 files in each of 10 folders, unless it's told otherwise" with scenarios {
+  with_tool(() => {
+    paths = pages("a", 12, 40)
+    deliver(paths)
+    for path in paths { damage(path) }
+
+    // The survey reads 30 files, or the sample's 6 if that's more.
+    expect run_check().stdout.ends_with("for samples, {30 + 10 * 30} for follow-up\n")
+    expect run_check("--follow-up 4 --folders 2").stdout
+      .ends_with("for samples, {6 + 2 * 4} for follow-up\n")
+  })
+}
+
 test "follow-up reads change no verdict and no odds" with scenarios {
   with_tool(() => {
     deliver_with_ruined_reel()
