@@ -32,6 +32,26 @@ pub fn investigate(
 ) -> FollowUp? {
   claim if outcome is :accepted or effort.reads_per_folder == 0 { contents.verify never called }
 
+  // Every read is counted, and there are no more than the survey's and each suspect's share.
+  claim contents.verify.calls.size == (result?.reads else 0)
+  claim if result is some(found) {
+    found.suspects.size <= effort.most_folders
+      and found.reads
+        <= max(draw.sample_size, effort.reads_per_folder)
+          + found.suspects.size * effort.reads_per_folder
+  }
+
+  // The suspects are the folders with the most failures.
+  claim if result is some(found) {
+    any folders_by_failures(given, _) returned leads {
+      given == outcome
+        and found.suspects.map(suspect => suspect.folder) == leads.first_items(effort.most_folders)
+    }
+  }
+
+  // The false alarms are shared among all of the batch's folders.
+  claim before cluster.judge(_, _, folders) { folders == folders_of(draw.batch.files).size }
+
   if outcome is :accepted or effort.reads_per_folder == 0 { return none }
   var unread = List<read File>()
   for file in draw.batch.files[outcome.reads(draw)..] {
@@ -43,7 +63,7 @@ pub fn investigate(
   survey_failures = read_all(delivery, survey)
   leads = folders_by_failures(outcome, survey_failures)
   folders = leads.first_items(effort.most_folders)
-  folders_in_batch = Set.of(draw.batch.files.map(file => file.folder())).size
+  folders_in_batch = folders_of(draw.batch.files).size
 
   var found = FollowUp {
     reads: survey.size,
@@ -52,7 +72,11 @@ pub fn investigate(
     suspects_left_out: leads.size - folders.size,
   }
 
-  for folder in folders {
+  for done, folder in folders {
+    invariant found.suspects.map(suspect => suspect.folder) == folders[..done]
+    invariant found.suspects.size == done and contents.verify.calls.size == found.reads
+    invariant found.reads <= survey.size + done * effort.reads_per_folder
+
     closer = first_in(folder, unread[survey.size..], effort.reads_per_folder)
     closer_failures = read_all(delivery, closer)
     found.reads += closer.size
@@ -70,7 +94,18 @@ pub fn investigate(
   found
 }
 
+fn folders_of(files: [File]) -> Set<Str> {
+  claim every file in files { result.has(file.folder()) }
+  claim every folder in result {
+    any file in files { file.folder() == folder }
+  }
+
+  Set.of(files.map(file => file.folder()))
+}
+
 fn read_all(delivery: io.Folder, files: [read File]) -> List<Failure> {
+  claim contents.verify.calls.size == files.size
+
   var failures = List<Failure>()
   for file in files {
     if contents.verify(delivery, file) is some(fault) {
@@ -81,11 +116,36 @@ fn read_all(delivery: io.Folder, files: [read File]) -> List<Failure> {
   failures
 }
 
+// How many reads have failed in the folder, in the sample and the survey together.
+spec fn failures_in(folder: Str, outcome: Verdict, survey_failures: [Failure]) -> Int {
+  is_sampled = outcome is :failed_sample(_, sampled) and split_path(sampled.path).0 == folder
+  survey_failures.count(failure => split_path(failure.path).0 == folder)
+    + if is_sampled { 1 } else { 0 }
+}
+
 // Returns the folders in which a read has failed, with the most failures first.
 fn folders_by_failures(outcome: Verdict, survey_failures: [Failure]) -> List<Text> {
+  claim every folder: Text {
+    result.has(folder) == (failures_in(folder, outcome, survey_failures) > 0)
+  }
+
+  claim every at in 1..result.size {
+    failures_in(result[at - 1], outcome, survey_failures)
+      >= failures_in(result[at], outcome, survey_failures)
+  }
+
   var counts = Map<Text, Int>()
   if outcome is :failed_sample(_, failure) { counts.increment(split_path(failure.path).0) }
-  for failure in survey_failures { counts.increment(split_path(failure.path).0) }
+  for done, failure in survey_failures {
+    invariant every folder: Text {
+      (counts.get(folder) else 0) == failures_in(folder, outcome, survey_failures[..done])
+    }
+
+    invariant every _, count in counts { count > 0 }
+
+    counts.increment(split_path(failure.path).0)
+  }
+
   counts.keys().sorted_by(folder => -counts[folder])
 }
 
