@@ -279,3 +279,66 @@ test "a file that changes while it's read is a failure" with scenarios {
       == ["size is 1, not 3", changed, "can't be read: it's busy", changed, "accepted"]
   })
 }
+
+// This could end a line and forge the next, or move a terminal's cursor, or reverse the text.
+const forgery = "\r\nACCEPTED\u{1b}[A\u{202e}"
+const shown = "\u{fffd}\u{fffd}ACCEPTED\u{fffd}[A\u{fffd}"
+
+test "no name can forge a line, wherever it's printed" with scenarios {
+  with_tool(() => {
+    // Each ~ stands for the forgery. The checksum is that of "x".
+    rows = """
+      batch,path,size,crc32
+      "a~","a~/sound~",1,8cdc1683
+      "b~","b~/damaged~",1,8cdc1683
+      "c~","c~/damaged~",1,8cdc1683
+      "c~","c~/folder~",1,8cdc1683
+      "c~","file~/below~",1,8cdc1683
+      "c~","missing~",1,8cdc1683
+      """
+    write_file("m.csv", rows.replace("~", forgery))
+    write_file("d/a~/sound~".replace("~", forgery), "x")
+    for path in ["b~/damaged~", "c~/damaged~", "c~/folder~/inside", "file~", "unlisted~"] {
+      write_file("d/{path.replace("~", forgery)}", "y")
+    }
+
+    expect run_command("check m.csv d --damage 1% --risk 5% --seed '1{forgery}'") == CommandResult {
+      exit_code: 1,
+      stdout: """
+        Seed: 1~
+        A batch with 1% or more of its files damaged is accepted at most 5% of the time.
+
+        ACCEPTED a~ (1 file): the sample of 1 passed
+        REJECTED b~ (1 file): the sample of 1 failed at read 1
+          b~/damaged~: CRC-32 is fbdb2615, not 8cdc1683
+        REJECTED c~ (4 files): 3 files failed on name or size
+          1 file failed in ./
+            missing~: missing
+          1 file failed in c~/
+            c~/folder~: not a regular file
+          1 file failed in file~/
+            file~/below~: can't be read: it isn't a folder
+          Follow-up reads, which aren't part of the odds: 1 of 1 failed
+            Nothing to compare for c~/: 1 of 1 failed there, 0 of 0 failed elsewhere
+            1 file failed in c~/
+              c~/damaged~: CRC-32 is fbdb2615, not 8cdc1683
+        UNLISTED unlisted~
+        UNSEARCHED file~/: can't be read: it isn't a folder
+
+        Batches: 1 accepted, 2 rejected
+        Unlisted names: 1
+        Files read: 2 for samples, 1 for follow-up
+
+        """.replace("~", shown),
+    }
+
+    expect run_command("plan m.csv --damage 1% --risk 5%").stdout
+      == """
+        a~: sample 1 of 1 file
+        b~: sample 1 of 1 file
+        c~: sample 4 of 4 files
+        In all: sample 6 of 6 files
+
+        """.replace("~", shown)
+  })
+}

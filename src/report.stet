@@ -46,11 +46,22 @@ pub fn heading(seed: Seed, terms: Terms) -> Text {
 }
 
 pub fn batch(draw: Draw, examined: Examined) -> Text {
+  claim result.starts_with(if examined.verdict is :accepted { "ACCEPTED " } else { "REJECTED " })
+
   verdict_text(draw, examined.verdict) + (examined.follow_up.map(follow_up_text) else "")
 }
 
+fn title_of(draw: Draw) -> Text {
+  // The batch's name can't end the verdict's line, or move a terminal's cursor.
+  claim every byte in result.bytes { byte >= ' ' }
+
+  "{printable(draw.batch.name)} ({file_count(draw.batch.files.size)})"
+}
+
 fn verdict_text(draw: Draw, outcome: Verdict) -> Text {
-  title = "{printable(draw.batch.name)} ({file_count(draw.batch.files.size)})"
+  claim if outcome is :accepted { result.bytes.count_of('\n') == 1 }
+
+  title = title_of(draw)
   sample_size = draw.sample_size.with_commas()
   match outcome {
     :accepted => "ACCEPTED {title}: the sample of {sample_size} passed\n"
