@@ -1,3 +1,4 @@
+import file_details
 import system { FakeDisk }
 
 with Fs, Disk, FileInfo, FileControl = FakeDisk.new()
@@ -32,4 +33,15 @@ test "a file that can't be read is a failure, whichever call fails" {
   fault = verify(delivery, page)
   has_failed = Fs.failing_calls.is_empty()
   expect fault == if has_failed { :unreadable(:other) } else { none }
+}
+
+// The inventory refuses links, but one could be put in after it.
+test "no link is followed, even to a sound file" {
+  Fs.files["d/real/page"] = "123456789"
+  Fs.files["outside/page"] = "123456789"
+  file_details.make_symlink("real/page", "d/near")
+  file_details.make_symlink("../outside/page", "d/far")
+  file_details.make_symlink("../outside", "d/linked")
+  listed = File { ..page, path: each("near", "far", "linked/page") }
+  expect verify(io.Folder.open_to_read("d"), listed) == :unreadable(:link)
 }

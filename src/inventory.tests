@@ -90,3 +90,20 @@ test "whichever call fails, no wrong size or unlisted name goes unmentioned" {
   found = Inventory.of(delivery, draws_for(["a/b/1", "a/b/2"]), none)
   expect found.faults.has("a/b/2") and not found.has_only_listed_names()
 }
+
+test "unlisted names come in order, folder by folder, and a copy of the manifest is one" {
+  put(["b/1", "b/z", "b/y", "a/1", "a/x", "c/1", "c/w", "manifest", "manifest copy"])
+  expect inventory_for(["b/1", "a/1", "c/1"]).unlisted
+    == ["manifest copy", "a/x", "b/y", "b/z", "c/w"]
+}
+
+test "a folder that's missing hides no names" {
+  put(["1"])
+  expect inventory_for(["1", "gone/2"])
+    == Inventory { faults: Map.of_pairs([("gone/2", Fault.missing)]) }
+}
+
+test "a file that's gone since its folder was listed is missing" {
+  put(["1"])
+  expect confirm(io.Folder.open_to_read("d"), File { path: "2", size: 1, checksum: 0 }) == :missing
+}

@@ -86,3 +86,13 @@ test "a refusal says what's wrong, on one line" {
   expect "{Invalid.bad_csv(2, :wrong_cell_count)}"
     == "line 2: a row has a different number of cells than the header"
 }
+
+test "a blank line doesn't end the manifest" {
+  blank = each("\n", "\r\n")
+  expect parse_rows("b,x,1,00000000\n{blank}b,y,1,00000000\n")[0].files.size == 2
+}
+
+test "a name keeps its spaces" {
+  expect parse_rows(" b , x ,1,00000000\n")
+    == [Batch { name: " b ", files: [File { path: " x ", size: 1, checksum: 0 }] }]
+}
