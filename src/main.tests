@@ -64,6 +64,15 @@ test "select lists each sample, and a stricter one begins with the same files" w
   })
 }
 
+test "select gives a name exactly, for another program to read" with scenarios {
+  with_tool(() => {
+    name = "\"a, \"\"b\"\"\nc\""
+    write_file("m.csv", "batch,path,size,crc32\n{name},{name},1,00000000\n")
+    expect run_command("select m.csv {terms}")
+      == CommandResult { stdout: "batch,path\n{name},{name}\n" }
+  })
+}
+
 test "bad terms and bad manifests exit with 2" with scenarios {
   with_tool(() => {
     deliver(["a/1"])
@@ -172,6 +181,57 @@ test "an unlisted name rejects no batch, exits with 3, and can't forge a line" w
   })
 }
 
+test "a folder that can't be searched rejects no batch, but exits with 3" with scenarios {
+  with_tool(() => {
+    deliver(["a/b/1"])
+    main_host().run_function(() => file_details.chmod("d/a", 0o100))
+    checked = run_check()
+    expect checked.exit_code == 3
+    expect checked.stdout.contains("1 passed\nUNSEARCHED a/: can't be read: access is denied\n")
+  })
+}
+
+// Batch a is sound, b has a damaged file, and c has one of the wrong size. Every file is sampled.
+fn deliver_three_batches() {
+  deliver(pages("a", 1, 2) + pages("b", 1, 2) + pages("c", 1, 2))
+  damage("b/reel0/1.tif")  // The seed draws this first.
+  write_file("d/c/reel0/0.tif", "")
+}
+
+test "batches that are read side by side give the same report as one at a time" with scenarios {
+  with_tool(() => {
+    deliver_three_batches()
+    in_turn = run_check("--jobs 1")
+    expect in_turn.exit_code == 1 and in_turn.stdout.ends_with("""
+      Batches: 1 accepted, 2 rejected
+      Unlisted names: 0
+      Files read: 3 for samples, 2 for follow-up
+
+      """)
+    simulate(only: [], () => { expect run_check() == in_turn })
+  })
+}
+
+test "whichever file operation fails, no bad batch is accepted" with scenarios {
+  with_tool(() => {
+    deliver_three_batches()
+    passed_first = each(0..=120)
+    main_host().edit_disk(disk => { disk.failing_calls = [passed_first] })
+    checked = run_check()
+    if checked.stdout.contains("Batches:") {
+      expect checked.exit_code == 1
+      expect checked.stdout.contains("REJECTED b") and checked.stdout.contains("REJECTED c")
+    } else {
+      expect checked.exit_code == 2 and not checked.stdout.contains("ACCEPTED")
+    }
+
+    // The last case is past the end of the run, so no operation was left out.
+    if passed_first == 120 {
+      main_host().edit_disk(disk => { expect disk.failing_calls.size == 1 })
+    }
+  })
+}
+
 test "a delivery that isn't there gets no verdict" with scenarios {
   with_tool(() => {
     deliver(["a/1"])
@@ -208,6 +268,7 @@ test "damage that's everywhere is no cluster, and no file is read twice" with sc
     expect printed.ends_with("Files read: 1 for samples, 39 for follow-up\n")
     expect run_check("--folders 1").stdout
       .contains("Not followed up: 3 more folders with a failure")
+    expect run_check("--folders 3").stdout.contains("Not followed up: 1 more folder with a failure")
   })
 }
 
