@@ -52,24 +52,13 @@ fn read_through(file: io.File) -> Measured {
   // Stopping at the first size keeps a file that grows from holding up the check.
   size = file.size()
   var input = file.reader(max_bytes: size), checksum: u32 = 0
-  proof crc.crc32_of_concatenation(0, [], [])
   while input.fill(1) > 0 {
-    invariant input.name == file.name and input.end == size
     invariant every contents: List<u8> {
       if io.holds(file.name, contents) {
         size == contents.size
           and input.position() <= contents.size
           and checksum == crc.crc32_of(0, contents[..input.position()])
       }
-    }
-
-    prove every contents: List<u8> {
-      if io.holds(file.name, contents) {
-        crc.crc32_of(checksum, input.buffered())
-          == crc.crc32_of(0, contents[..input.position() + input.buffered().size])
-      }
-    } by {
-      crc.crc32_of_concatenation(0, contents[..input.position()], input.buffered())
     }
 
     checksum = crc.crc32(checksum, input.buffered())

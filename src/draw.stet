@@ -21,12 +21,8 @@ fn lot(seed: Seed, path: Str) -> u64 {
   claim result == published_lot(seed, path)
 
   var hash = sha256.Sha256.new()
-  spec empty = hash
   hash.add(seed)
-  proof hash.add_appends_input(empty, [], seed.bytes)
-  spec seeded = hash
   hash.add("\n")
-  proof hash.add_appends_input(seeded, seed.bytes, ['\n'])
   proof hash.digest_after_matches_spec(seed.bytes + ['\n'], path.bytes)
   hash.digest_with(path).load_be64(0)
 }

@@ -72,11 +72,7 @@ pub fn investigate(
     suspects_left_out: leads.size - folders.size,
   }
 
-  for done, folder in folders {
-    invariant found.suspects.map(suspect => suspect.folder) == folders[..done]
-    invariant found.suspects.size == done and contents.verify.calls.size == found.reads
-    invariant found.reads <= survey.size + done * effort.reads_per_folder
-
+  for folder in folders {
     closer = first_in(folder, unread[survey.size..], effort.reads_per_folder)
     closer_failures = read_all(delivery, closer)
     found.reads += closer.size

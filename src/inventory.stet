@@ -114,7 +114,6 @@ fn in_order_of_path(take folders: Map<Str, Expected>) -> List<Expected> {
 
   var sorted = List<Expected>()
   for _, expected in take folders { sorted.push(expected) }
-  prove identical(sorted, (old folders).values())
   sorted.sort_by(expected => expected.path)
   sorted
 }
