@@ -92,9 +92,9 @@ test "whichever call fails, no wrong size or unlisted name goes unmentioned" {
 }
 
 test "unlisted names come in order, folder by folder, and a copy of the manifest is one" {
-  put(["b/1", "b/z", "b/y", "a/1", "a/x", "c/1", "c/w", "manifest", "manifest copy"])
+  put(["b/1", "b/z", "b/x", "b/y", "a/1", "a/x", "c/1", "c/w", "manifest", "manifest copy"])
   expect inventory_for(["b/1", "a/1", "c/1"]).unlisted
-    == ["manifest copy", "a/x", "b/y", "b/z", "c/w"]
+    == ["manifest copy", "a/x", "b/x", "b/y", "b/z", "c/w"]
 }
 
 test "a folder that's missing hides no names" {
