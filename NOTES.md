@@ -26,15 +26,20 @@
 - A rate or a risk needs its % sign, and has at most 9 decimal places. The risk is below 100%.
 - The rate is rounded up to whole files, and to at least one, so `--damage 0%` means any damage.
 - A manifest is refused whole, with exit code 2, if it has a bad row, lists a path twice or lists no
-  files. A path has no part that's empty, `.` or `..`, and a checksum has all 8 digits.
+  files. A path has no part that's empty, `.` or `..`, and a checksum has all 8 digits. Blank
+  lines are skipped, and the spaces around a name are part of it.
 - Batches are reported in the order in which the manifest first names them.
 - Every file in a folder that can't be listed fails on name or size.
-- A file that changes while it's read counts as one that can't be read. No read is tried again.
+- A file whose size or modification time changes while it's read counts as one that can't be read.
+  No read is tried again.
 - An unlisted folder is reported once, and isn't entered. The manifest may lie inside the delivery.
 - On a disk that ignores case, a file whose name differs in case is missing. A folder whose name
   does is reported as unlisted, and its files are still checked.
 - A cluster is judged in the folder that directly holds the files, from follow-up reads alone.
   Follow-up skips the files that the sample read, and those that failed on name or size. It may
   read selected files that the sample stopped short of.
-- The report shows a control character in a name, or a byte that isn't UTF-8, as U+FFFD.
+- The sample's failure counts toward which folders are followed up. Of folders with equally many
+  failures, the one whose failure was read first goes first.
+- `plan` and `check` show a control character in a name, or a byte that isn't UTF-8, as U+FFFD.
+  `select` is for programs, and gives each name exactly.
 - Reading a file may update its access time, as the disk's mount options say.
