@@ -166,6 +166,17 @@ test "any wrong name or size rejects its batch, with no sample read" with scenar
   })
 }
 
+test "a folder that wasn't delivered is missing, even on a disk that ignores case" with scenarios {
+  with_tool(() => {
+    main_host().edit_disk(disk => { disk.ignores_case = true })
+    write_file("d/reel/1", "x")
+    write_file("m.csv", "batch,path,size,crc32\na,reel/1,1,8cdc1683\nb,REEL/1,1,8cdc1683\n")
+    checked = run_check()
+    expect checked.stdout.contains("ACCEPTED a") and checked.stdout.contains("REEL/1: missing")
+    expect checked.exit_code == 1
+  })
+}
+
 test "an unlisted name rejects no batch, exits with 3, and can't forge a line" with scenarios {
   with_tool(() => {
     deliver(["a/1"])
