@@ -73,6 +73,67 @@ test "a name has to match exactly, even on a disk that ignores case" {
     == Inventory { faults: Map.of_pairs([("page.tif", Fault.missing)]), unlisted: ["page.TIF"] }
 }
 
+// A file up to two folders down. The manifest may spell any part of its path in capitals.
+data Name { is_first: Bool, is_miscased: Bool }
+type Names = List<Name> where 1 <= it.size <= 3
+data Entry { names: Names, is_delivered: Bool, is_listed: Bool }
+type Entries = List<Entry> where it.size <= 6
+data Tree { delivered: List<Text>, listed: List<Text> }
+
+fn plant(entries: [Entry]) -> Tree {
+  var tree = Tree { delivered: ["anchor"], listed: ["anchor"] }
+  for entry in entries {
+    names = entry.names.map(name => {
+      letter = if name.is_first { "a" } else { "b" }
+      if name.is_miscased { letter.upper_ascii() } else { letter }
+    })
+
+    path = names.join("/") + ".tif"
+    if entry.is_delivered { tree.delivered.push_unique(path.lower_ascii()) }
+    if entry.is_listed { tree.listed.push_unique(path) }
+  }
+
+  put(tree.delivered)
+  tree
+}
+
+// The file, or the first folder above it, that the manifest doesn't lead to.
+fn unlisted_part(path: Str, listed: [Text]) -> Text? {
+  for at, byte in path.bytes {
+    if byte == '/' and not listed.any(it => it.starts_with(path[..=at])) { return path[..=at] }
+  }
+
+  if listed.has(path) { none } else { path }
+}
+
+test "a file is confirmed exactly when it was delivered under its listed path" (
+  entries: Entries,
+  ignores_case: Bool,
+) {
+  Fs.ignores_case = ignores_case
+  tree = plant(entries)
+  found = inventory_for(tree.listed)
+  missing = tree.listed.filter(path => not tree.delivered.has(path))
+  expect found.faults == Map.of(missing, path => (path, Fault.missing))
+
+  unlisted = Set.of(tree.delivered.filter_map(path => unlisted_part(path, tree.listed)))
+  expect found.unlisted.sorted() == unlisted.keys().sorted() and found.unsearched.is_empty()
+}
+
+type Calls = Int where 0 <= it <= 40
+
+test "whichever call fails, a file that wasn't delivered isn't confirmed" (
+  entries: Entries,
+  passed_first: Calls,
+) {
+  Fs.ignores_case = true
+  tree = plant(entries)
+  delivery = io.Folder.open_to_read("d")
+  Fs.failing_calls = [passed_first]
+  found = Inventory.of(delivery, draws_for(tree.listed), none)
+  expect tree.listed.all(path => found.faults.has(path) or tree.delivered.has(path))
+}
+
 test "nothing is confirmed in a folder that can't be listed" {
   put(["a/1"])
   file_details.chmod("d/a", 0o100)
