@@ -168,3 +168,9 @@ test "a file that's gone since its folder was listed is missing" {
   put(["1"])
   expect confirm(io.Folder.open_to_read("d"), File { path: "2", size: 1, checksum: 0 }) == :missing
 }
+
+test "a folder that can't be searched is named once, without those below it" {
+  put(["a"])
+  expect inventory_for(["a/b/c/1"]).unsearched
+    == [Failure { path: "a", fault: :unreadable(:not_folder) }]
+}
