@@ -1,0 +1,31 @@
+#!/usr/bin/env python3
+"""Gives the program inputs on which time or output that grew with their square would show."""
+import os
+import sys
+
+sys.dont_write_bytecode = True
+from deliveries import check, write
+
+TERMS = ["--damage", "0%", "--risk", "0%", "--seed", "1"]
+
+
+def check_rejected(paths, *options):
+    """Lists the paths as one batch, with a checksum that no empty file has."""
+    with open("manifest.csv", "w") as manifest:
+        print("batch,path,size,crc32", file=manifest)
+        for path in paths:
+            print(f"b,{path},0,00000001", file=manifest)
+
+    # Each of these takes a few seconds at most.
+    result = check(*TERMS, *options, timeout=30)
+    assert result.returncode == 1, result.stderr
+    assert len(result.stdout) < 10 * os.path.getsize("manifest.csv")
+    return result.stdout
+
+
+# A path almost as long as a row may be, below each thing that can stand in a folder's place.
+os.makedirs("delivery/folder")
+write("file", b"")
+os.symlink(".", "delivery/link")
+for top in ["absent", "folder", "file", "link"]:
+    assert "1 file failed on name or size" in check_rejected([top + "/link" * 200_000])
