@@ -29,12 +29,12 @@
   files. A path has no part that's empty, `.` or `..`, and a checksum has all 8 digits. Blank
   lines are skipped, and the spaces around a name are part of it.
 - Batches are reported in the order in which the manifest first names them.
-- Every file in a folder that can't be listed fails on name or size.
+- Every file in or below a folder that can't be listed fails on name or size. That folder is
+  reported as `UNSEARCHED`, and those below it aren't.
 - A file whose size or modification time changes while it's read counts as one that can't be read.
   No read is tried again.
 - An unlisted folder is reported once, and isn't entered. The manifest may lie inside the delivery.
-- On a disk that ignores case, a file whose name differs in case is missing. A folder whose name
-  does is reported as unlisted, and its files are still checked.
+- Even on a disk that ignores case, a file is missing if any part of its path differs in case.
 - A cluster is judged in the folder that directly holds the files, from follow-up reads alone.
   Follow-up skips the files that the sample read, and those that failed on name or size. It may
   read selected files that the sample stopped short of.

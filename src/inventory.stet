@@ -11,9 +11,39 @@ pub data Inventory {
   unsearched: List<Failure> = [],    // folders that can't be listed, and so may hide unlisted names
 }
 
-// What the manifest puts directly in one folder.
-type Expected { path: Str, files: List<read File> = [], subfolders: Set<Str> = Set() }
+// What the manifest puts in one folder: its own files, and all that are below each subfolder's
+// name.
+type Expected {
+  path: Text,
+  files: List<read File> = [],
+  subfolders: Map<Str, List<read File>> = Map(),
+}
   claim every file in @files { file.folder() == @path }
+
+spec fn Expected.covers(self, file: File) -> Bool {
+  @files.has(file) or any _, below in @subfolders { below.has(file) }
+}
+
+spec fn is_covered(file: File, level: [Expected]) -> Bool {
+  any expected in level { expected.covers(file) }
+}
+
+// `files` are all of those at or below the folder.
+fn Expected.new(take path: Text, files: [read File]) -> Expected {
+  claim every file in files { result.covers(file) }
+
+  names_start = if path.is_empty() { 0 } else { path.size + 1 }
+  var expected = Expected { path }
+  for file in files {
+    if file.folder() == expected.path {
+      expected.files.push(file)
+    } else {
+      expected.subfolders.get_or_insert(file.path[names_start..].cut('/').0, []).push(file)
+    }
+  }
+
+  expected
+}
 
 fn Expected.path_of(self, name: Str) -> Text {
   if @path.is_empty() { name } else { "{@path}/{name}" }
@@ -30,22 +60,70 @@ pub fn Inventory.of(delivery: io.Folder, draws: [Draw], manifest_stat: io.Stat?)
     every file in draw.batch.files { result.accounts_for(file) }
   }
 
-  folders = expected_folders(draws)
-  findings = cores.map(folders, expected => inspect(delivery, expected, manifest_stat))
-  prove every at, expected in folders {
-    every file in expected.files { findings[at].accounts_for(file) }
-  }
+  // It goes down a level at a time, so that a folder is entered only if its parent listed it.
+  files = files_of(draws)
+  var all = Inventory {}, level: List<Expected> = [Expected("", files)]
+  while not level.is_empty() {
+    invariant every file in files { all.accounts_for(file) or is_covered(file, level) }
 
-  var all = Inventory {}
-  for done, found in findings {
-    invariant every expected in folders[..done] {
-      every file in expected.files { all.accounts_for(file) }
+    findings = cores.map(level, expected => inspect(delivery, expected, manifest_stat))
+    prove every at, expected in level {
+      every file in expected.files { findings[at].accounts_for(file) }
     }
 
-    all.add(found)
+    for done, found in findings {
+      invariant every file in files { all.accounts_for(file) or is_covered(file, level) }
+      invariant every expected in level[..done] {
+        every file in expected.files { all.accounts_for(file) }
+      }
+
+      all.add(found)
+    }
+
+    level = all.still_to_search(level)
   }
 
+  all.unlisted.sort_by(path => split_path(path.trim_suffix("/")).0)
+  all.unsearched.sort_by(folder => folder.path)
   all
+}
+
+fn files_of(draws: [Draw]) -> List<read File> {
+  claim every draw in draws {
+    every file in draw.batch.files { result.has(file) }
+  }
+
+  var files = List<read File>()
+  for draw in draws {
+    for file in draw.batch.files { files.push(file) }
+  }
+
+  files
+}
+
+// Returns the subfolders of `level`, less those whose files have all been given a fault.
+fn Inventory.still_to_search(self, take level: List<Expected>) -> List<Expected> {
+  from level
+  claim every parent in old level {
+    every _, below in parent.subfolders {
+      every file in below { @faults.has(file.path) or is_covered(file, result) }
+    }
+  }
+
+  var next = List<Expected>()
+  for parent in take level {
+    for name, below in parent.subfolders {
+      if below.any(file => not @faults.has(file.path)) {
+        next.push(Expected(parent.path_of(name), below))
+      }
+    }
+  }
+
+  next
+}
+
+fn Inventory.fail_all(edit self, files: [read File], fault: Fault) {
+  for file in files { @faults[file.path] = fault }
 }
 
 fn Inventory.add(edit self, found: Inventory) {
@@ -67,61 +145,6 @@ pub fn Inventory.failures_among(self, files: [File]) -> List<Failure> {
 // True if every name in the delivery is known to be in the manifest.
 pub fn Inventory.has_only_listed_names(self) -> Bool {
   @unlisted.is_empty() and @unsearched.is_empty()
-}
-
-// Returns every folder that has a listed file anywhere below it, in order of path.
-fn expected_folders(draws: [Draw]) -> List<Expected> {
-  claim every draw in draws {
-    every file in draw.batch.files {
-      any expected in result { expected.files.has(file) }
-    }
-  }
-
-  var folders = Map<Str, Expected>()
-  for done, draw in draws {
-    invariant every earlier in draws[..done] { are_placed(earlier.batch.files, folders) }
-    invariant every path, expected in folders { expected.path == path }
-
-    for at, file in draw.batch.files {
-      invariant every earlier in draws[..done] { are_placed(earlier.batch.files, folders) }
-      invariant are_placed(draw.batch.files[..at], folders)
-      invariant every path, expected in folders { expected.path == path }
-
-      folders.get_or_insert(file.folder(), Expected { path: file.folder() }).files.push(file)
-    }
-  }
-
-  for deepest in folders.keys() {
-    invariant every draw in draws { are_placed(draw.batch.files, folders) }
-
-    var path = deepest
-    while not path.is_empty() {
-      invariant every draw in draws { are_placed(draw.batch.files, folders) }
-
-      (parent, name) = split_path(path)
-      folders.get_or_insert(parent, Expected { path: parent }).subfolders.add(name)
-      path = parent
-    }
-  }
-
-  in_order_of_path(folders)
-}
-
-fn in_order_of_path(take folders: Map<Str, Expected>) -> List<Expected> {
-  claim every _, expected in old folders {
-    any kept in result { identical(kept, expected) }
-  }
-
-  var sorted = List<Expected>()
-  for _, expected in take folders { sorted.push(expected) }
-  sorted.sort_by(expected => expected.path)
-  sorted
-}
-
-spec fn are_placed(files: [File], folders: Map<Str, Expected>) -> Bool {
-  every file in files {
-    folders.get(file.folder()) is some(expected) and expected.files.has(file)
-  }
 }
 
 fn inspect(delivery: io.Folder, expected: Expected, manifest_stat: io.Stat?) -> Inventory {
@@ -157,12 +180,17 @@ fn compare(folder: io.Folder, expected: Expected, manifest_stat: io.Stat?) -> In
 
   // A name has to be in the listing, since some disks would also open it under another spelling.
   var found = Inventory {}, unclaimed = Set.of(names.map(name => name[..]))
+  for name, below in expected.subfolders {
+    if not unclaimed.has(name) { found.fail_all(below, :missing) }
+  }
+
   for file in expected.files {
     fault = if unclaimed.swap_remove(file.name()) { confirm(folder, file) } else { Fault.missing }
     if fault is some(known) { found.faults[file.path] = known }
   }
 
-  for name in unclaimed.difference(expected.subfolders).keys().sorted() {
+  unclaimed.retain(name => not expected.subfolders.has(name))
+  for name in unclaimed.keys().sorted() {
     // A name that can't be examined is unlisted all the same.
     stat = folder.stat(name) catch _ { none }
     if stat is some(it) and manifest_stat is some(own) and it.is_same_file(own) { continue }
@@ -186,13 +214,14 @@ fn confirm(folder: io.Folder, file: File) -> Fault? {
   none
 }
 
-// No file counts as confirmed in a folder that can't be listed.
+// No file counts as confirmed in or below a folder that can't be listed.
 fn unconfirmed(expected: Expected, error: io.Error) -> Inventory {
   claim every file in expected.files { result.faults.has(file.path) }
 
   fault = Fault.of_error(error.reason)
   var found = Inventory {}
-  for file in expected.files { found.faults[file.path] = fault }
+  found.fail_all(expected.files, fault)
+  for _, below in expected.subfolders { found.fail_all(below, fault) }
   if fault is not :missing {
     found.unsearched.push(Failure { path: expected.path, fault })
   }

@@ -192,13 +192,16 @@ test "an unlisted name rejects no batch, exits with 3, and can't forge a line" w
   })
 }
 
-test "a folder that can't be searched rejects no batch, but exits with 3" with scenarios {
+test "a name in a folder that can't be listed isn't confirmed, and rejects its batch"
+    with scenarios {
   with_tool(() => {
     deliver(["a/b/1"])
     main_host().run_function(() => file_details.chmod("d/a", 0o100))
     checked = run_check()
-    expect checked.exit_code == 3
-    expect checked.stdout.contains("1 passed\nUNSEARCHED a/: can't be read: access is denied\n")
+    expect checked.exit_code == 1
+    expect checked.stdout.contains(
+      "a/b/1: can't be read: access is denied\nUNSEARCHED a/: can't be read: access is denied\n"
+    )
   })
 }
 
