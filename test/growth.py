@@ -29,3 +29,12 @@ write("file", b"")
 os.symlink(".", "delivery/link")
 for top in ["absent", "folder", "file", "link"]:
     assert "1 file failed on name or size" in check_rejected([top + "/link" * 200_000])
+
+# Every folder has failures, and all of them are followed up.
+FOLDERS = 50_000
+paths = [f"reels/{folder}/{page}.tif" for folder in range(FOLDERS) for page in range(2)]
+for folder in range(FOLDERS):
+    os.makedirs(f"delivery/reels/{folder}")
+for path in paths:
+    write(path, b"")
+assert check_rejected(paths, "--folders", str(FOLDERS)).count("No clear cluster") == FOLDERS
