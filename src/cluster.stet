@@ -19,19 +19,20 @@ pub fn judge(inside: Tally, outside: Tally, folders_in_batch: Size) -> Finding {
 fn chance_by_luck(inside: Tally, outside: Tally) -> F64 {
   reads = inside.reads + outside.reads
   failed = inside.failed + outside.failed
-  var log_factorials: List<F64> = [0.0]
-  for n in 1..=reads { log_factorials.push(log_factorials[n - 1] + F64(n).ln()) }
-
   var chance = 0.0
   for failed_inside in inside.failed..=min(failed, inside.reads) {
-    log_ways = log_choose(log_factorials, inside.reads, failed_inside)
-      + log_choose(log_factorials, outside.reads, failed - failed_inside)
-    chance += (log_ways - log_choose(log_factorials, reads, failed)).exp()
+    log_ways =
+      log_choose(inside.reads, failed_inside) + log_choose(outside.reads, failed - failed_inside)
+    chance += (log_ways - log_choose(reads, failed)).exp()
   }
 
   chance
 }
 
-fn log_choose(log_factorials: [F64], n: Int, k: Int) -> F64 {
-  log_factorials[n] - log_factorials[k] - log_factorials[n - k]
+fn log_choose(n: Int, k: Int) -> F64 { log_factorial(n) - log_factorial(k) - log_factorial(n - k) }
+
+fn log_factorial(n: Int) -> F64 {
+  require n >= 0
+
+  F64(n + 1).ln_gamma()
 }

@@ -72,15 +72,18 @@ pub fn investigate(
     suspects_left_out: leads.size - folders.size,
   }
 
+  unread_in = unread[survey.size..].group_by(file => file.folder())
+  surveyed_in = survey.group_by(file => file.folder())
+  failed_in = survey_failures.group_by(failure => split_path(failure.path).0)
   for folder in folders {
-    closer = first_in(folder, unread[survey.size..], effort.reads_per_folder)
+    closer = unread_in.get(folder)?.first_items(effort.reads_per_folder) else []
     closer_failures = read_all(delivery, closer)
     found.reads += closer.size
     found.failures.extend(closer_failures)
 
     // Reads in the other suspects aren't a fair picture of elsewhere, so only the survey's count.
-    surveyed = survey.count(file => file.folder() == folder)
-    failed = survey_failures.count(failure => split_path(failure.path).0 == folder)
+    surveyed = surveyed_in.get(folder)?.size else 0
+    failed = failed_in.get(folder)?.size else 0
     inside = Tally { reads: surveyed + closer.size, failed: failed + closer_failures.size }
     outside = Tally { reads: survey.size - surveyed, failed: survey_failures.size - failed }
     finding = cluster.judge(inside, outside, folders_in_batch)
@@ -143,8 +146,4 @@ fn folders_by_failures(outcome: Verdict, survey_failures: [Failure]) -> List<Tex
   }
 
   counts.keys().sorted_by(folder => -counts[folder])
-}
-
-fn first_in(folder: Str, files: [read File], count: Size) -> List<read File> {
-  files.filter(file => file.folder() == folder).first_items(count)
 }
