@@ -31,3 +31,15 @@ test "the chance is the share of all arrangements that are as lopsided" (
   chance = chance_by_luck(tally(failed_inside, 4), tally(failed_outside, 6))
   expect (chance - F64(as_lopsided) / F64(arrangements)).abs() < 1e-12
 }
+
+// These were worked out apart from this program, with exact fractions.
+test "the chance is right at the sizes of real batches" {
+  (inside, outside, exact) = each(
+    (tally(8, 38), tally(0, 269), 2.739616973e-8),
+    (tally(5, 45), tally(9, 284), 2.966633212e-2),
+    (tally(30, 60), tally(1_200, 4_602), 7.116277550e-5),
+    (tally(12, 500), tally(30_000, 5_000_000), 6.632200651e-5),
+  )
+
+  expect (chance_by_luck(inside, outside) / exact - 1.0).abs() < 1e-6
+}
