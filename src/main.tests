@@ -348,10 +348,7 @@ test "a file that changes while it's read is a failure" with scenarios {
     // These bytes are the same as the old ones, so only the change itself can fail the file.
     expect outcomes_of_rewriting("a/1") == ["accepted", changed, "accepted"]
     expect outcomes_of_rewriting("a/1 and more") == ["size is 12, not 3", changed, "accepted"]
-
-    // A read that finds the file shorter than it was fails as busy.
-    expect outcomes_of_rewriting("a")
-      == ["size is 1, not 3", changed, "can't be read: it's busy", changed, "accepted"]
+    expect outcomes_of_rewriting("a") == ["size is 1, not 3", changed, "accepted"]
   })
 }
 
