@@ -43,7 +43,11 @@ fn measure(delivery: io.Folder, path: Str) -> Measured {
   }
 
   file = delivery.open(path)
-  file.fail_if_changed(() => read_through(file))
+  opened = file.stat()
+  file.fail_if_changed(() => read_through(file)) catch e {
+    // A file that shrinks makes the read itself fail, with a reason that doesn't say so.
+    fail if file.stat() == opened { e } else { file.error(:changed) }
+  }
 }
 
 fn read_through(file: io.File) -> Measured {
