@@ -177,6 +177,24 @@ test "a folder that wasn't delivered is missing, even on a disk that ignores cas
   })
 }
 
+// In a listing, this character stands for the byte E9, which isn't UTF-8.
+const stand_in = "\u{10fee9}"
+
+test "a listed path names the file that has its very bytes, and no other" with scenarios {
+  with_tool(() => {
+    path = each("a/~", "~/a", "~/~/~").replace("~", stand_in)
+    write_file("m.csv", "batch,path,size,crc32\nb,{path},1,8cdc1683\n")
+    if each(true, false) {
+      write_file("d/{system.decode_file_name(path)}", "x")
+      expect run_check().exit_code == 0
+    } else {
+      write_file("d/{path}", "x")
+      checked = run_check()
+      expect checked.exit_code == 1 and checked.stdout.contains(": missing\nUNLISTED")
+    }
+  })
+}
+
 test "an unlisted name rejects no batch, exits with 3, and can't forge a line" with scenarios {
   with_tool(() => {
     deliver(["a/1"])
