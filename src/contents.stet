@@ -2,7 +2,7 @@
 import crc
 import io
 import ./faults { Fault }
-import ./manifest { File }
+import ./manifest { File, on_disk }
 
 data Measured { size: Int, checksum: u32 }
 
@@ -20,15 +20,15 @@ pub fn verify(delivery: io.Folder, file: File) -> Fault? {
   claim never uses files except [files.read]
   claim measure.calls.size == 1
   claim (result is none) == any measure(_, path) returned found {
-    path == file.path and found.size == file.size and found.checksum == file.checksum
+    path == on_disk(file.path) and found.size == file.size and found.checksum == file.checksum
   }
 
   // A file whose bytes don't match the manifest never passes.
   claim if result is none {
-    describes(delivery.name_of(file.path), file.size, file.checksum)
+    describes(delivery.name_of(on_disk(file.path)), file.size, file.checksum)
   }
 
-  found = measure(delivery, file.path) catch e { return Fault.of_error(e.reason) }
+  found = measure(delivery, on_disk(file.path)) catch e { return Fault.of_error(e.reason) }
   if found.size != file.size { return :wrong_size(found.size, file.size) }
   if found.checksum != file.checksum { return :wrong_checksum(found.checksum, file.checksum) }
   none

@@ -3,7 +3,7 @@ import cores
 import io
 import ./draw { Draw }
 import ./faults { Failure, Fault }
-import ./manifest { File, split_path }
+import ./manifest { File, on_disk, split_path }
 
 pub data Inventory {
   faults: Map<Text, Fault> = Map(),  // the listed files that are wrong, by path
@@ -158,14 +158,14 @@ fn inspect(delivery: io.Folder, expected: Expected, manifest_stat: io.Stat?) -> 
       identical(folder, delivery)
     } else {
       any io.Folder.subfolder(top, path) returned opened {
-        identical(top, delivery) and path == file.folder() and identical(opened, folder)
+        identical(top, delivery) and path == on_disk(file.folder()) and identical(opened, folder)
       }
     }
   }
 
   {
     if expected.path.is_empty() { return compare(delivery, expected, manifest_stat) }
-    compare(delivery.subfolder(expected.path), expected, manifest_stat)
+    compare(delivery.subfolder(on_disk(expected.path)), expected, manifest_stat)
   } catch e {
     unconfirmed(expected, e)
   }
@@ -176,20 +176,19 @@ fn compare(folder: io.Folder, expected: Expected, manifest_stat: io.Stat?) -> In
     every file in expected.files { result.accounts_for(file) }
   }
 
-  names = folder.list_names()
-
   // A name has to be in the listing, since some disks would also open it under another spelling.
-  var found = Inventory {}, unclaimed = Set.of(names.map(name => name[..]))
+  var found = Inventory {}, unclaimed = Set.of(folder.list_names())
   for name, below in expected.subfolders {
-    if not unclaimed.has(name) { found.fail_all(below, :missing) }
+    if not unclaimed.has(on_disk(name)) { found.fail_all(below, :missing) }
   }
 
   for file in expected.files {
-    fault = if unclaimed.swap_remove(file.name()) { confirm(folder, file) } else { Fault.missing }
+    is_there = unclaimed.swap_remove(on_disk(file.name()))
+    fault = if is_there { confirm(folder, file) } else { Fault.missing }
     if fault is some(known) { found.faults[file.path] = known }
   }
 
-  unclaimed.retain(name => not expected.subfolders.has(name))
+  for name, _ in expected.subfolders { _ = unclaimed.swap_remove(on_disk(name)) }
   for name in unclaimed.keys().sorted() {
     // A name that can't be examined is unlisted all the same.
     stat = folder.stat(name) catch _ { none }
@@ -203,12 +202,13 @@ fn compare(folder: io.Folder, expected: Expected, manifest_stat: io.Stat?) -> In
 fn confirm(folder: io.Folder, file: File) -> Fault? {
   claim (result is none) == any io.Folder.stat(asked, name) returned some(stat) {
     identical(asked, folder)
-      and name == file.name()
+      and name == on_disk(file.name())
       and stat.kind == :file
       and stat.size == file.size
   }
 
-  stat = (folder.stat(file.name()) catch e { return Fault.of_error(e.reason) }) else return :missing
+  found = folder.stat(on_disk(file.name())) catch e { return Fault.of_error(e.reason) }
+  stat = found else return :missing
   if stat.kind != :file { return :not_a_file }
   if stat.size != file.size { return :wrong_size(stat.size, file.size) }
   none

@@ -1,6 +1,7 @@
 // Reads the manifest: a CSV file with the columns batch, path, size and crc32.
 import csv
 import io
+import system
 
 // A path below the delivery's folder. Only one spelling is allowed, so a file can't be listed twice
 // under two of them.
@@ -50,6 +51,14 @@ pub fn split_path(path: Str) -> (Str, Str) {
 
   (before, after) = path.cut_last('/')
   if after is some(name) { (before, name) } else { ("", path) }
+}
+
+// Spells a path or a name of the manifest's as `io` does, which keeps some characters to stand for
+// bytes that aren't UTF-8.
+pub fn on_disk(path: Str) -> Text {
+  claim system.raw_name_bytes(result) == path.bytes
+
+  system.decode_file_name(path)
 }
 
 pub fn File.folder(self) -> Str { split_path(@path).0 }
