@@ -24,6 +24,7 @@
 
 ## Other rules that a user would notice
 - A rate or a risk needs its % sign, and has at most 9 decimal places. The risk is below 100%.
+- A seed is UTF-8, and isn't empty.
 - The rate is rounded up to whole files, and to at least one, so `--damage 0%` means any damage.
 - A manifest is refused whole, with exit code 2, if it has a bad row, lists a path twice or lists no
   files. A path has no part that's empty, `.` or `..`, and a checksum has all 8 digits. Blank

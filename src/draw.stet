@@ -1,9 +1,12 @@
 // Chooses which files of a batch to read.
 import sha256
+import system
 import ./manifest { Batch, File }
 import ./odds { Terms }
 
-pub type Seed = Text where not it.is_empty(), "can't be empty"
+// An argument's invalid bytes reach us escaped, and so wouldn't be hashed as they were typed.
+pub type Seed = Text
+  where not it.is_empty(), "can't be empty", system.raw_name_bytes(it) == it.bytes, "must be UTF-8"
 
 // A file's place in the draw: the first 8 bytes of the SHA-256 of the seed, a line feed and the
 // path. Anyone can check that with standard tools. Changing it would change past selections.
