@@ -43,4 +43,5 @@ assert snapshot() == before
 
 # A seed that isn't UTF-8 couldn't be read back from the report, to repeat the draw.
 result = check("--damage", "0%", "--risk", "0%", "--seed", b"caf\xe9")
-assert (result.returncode, result.stdout) == (2, "") and "--seed must be UTF-8" in result.stderr
+assert (result.returncode, result.stdout) == (2, "")
+assert result.stderr == "spotcheck: --seed: must be UTF-8 (see --help)\n"
