@@ -42,5 +42,5 @@
 - The sample's failure counts toward which folders are followed up. Of folders with equally many
   failures, the one whose failure was read first goes first.
 - `plan` and `check` show a control character in a name, or a byte that isn't UTF-8, as U+FFFD.
-  `select` is for programs, and gives each name exactly.
+  So does `select` on a terminal. To a pipe or a file it gives each name exactly.
 - Reading a file may update its access time, as the disk's mount options say.

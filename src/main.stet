@@ -110,7 +110,8 @@ fn run(options: Options) -> u8 {
   match options.command {
     :plan(listing) => io.write_stdout(report.plan(manifest.load(listing.path()), terms))
     :select(listing, chosen) => {
-      io.write_stdout(report.selection(load_draws(listing.path(), chosen.seed, terms)))
+      draws = load_draws(listing.path(), chosen.seed, terms)
+      io.write_stdout(report.selection(draws, Terminal.is_terminal(:output)))
     }
     :check(listing, delivery, chosen) =>
       return check(listing.path(), delivery.path(), terms, chosen)

@@ -25,11 +25,18 @@ pub fn plan(batches: [Batch], terms: Terms) -> Text {
   text + "In all: sample {sampled.with_commas()} of {file_count(files)}\n"
 }
 
-pub fn selection(draws: [Draw]) -> Text {
+// A program needs the exact names, but a terminal would obey their control characters.
+pub fn selection(draws: [Draw], is_for_terminal: Bool) -> Text {
   var rows = csv.Writer.for_programs(',', line_ending: :lf)
   rows.write_row(["batch", "path"])
   for draw in draws {
-    for file in draw.sample() { rows.write_row([draw.batch.name, file.path]) }
+    for file in draw.sample() {
+      if is_for_terminal {
+        rows.write_row([printable(draw.batch.name), printable(file.path)])
+      } else {
+        rows.write_row([draw.batch.name, file.path])
+      }
+    }
   }
 
   rows.take_text()
