@@ -65,21 +65,16 @@ fn load_draws(manifest_path: Path, seed: Seed, terms: Terms) -> List<Draw> {
   draws
 }
 
+spec fn was_any_rejected() -> Bool {
+  any examine.examine(_, _, _, _) returned examined { examined.verdict is not :accepted }
+}
+
 // Prints each batch as soon as it and those before it are decided, since a run can take hours.
-fn check(manifest_path: Path, delivery_path: Path, terms: Terms, options: CheckOptions) -> u8 {
-  // No batch is judged until every one of its files has been looked for.
-  claim before verdict.decide(_, draw, stock) {
-    every file in draw.batch.files { stock.accounts_for(file) }
-  }
+fn judge_all(delivery: io.Folder, draws: [Draw], stock: Inventory, effort: Effort) -> Totals {
+  claim if succeeds { examine.examine.calls.size == draws.size }
+  claim if succeeds { (result.rejected > 0) == was_any_rejected() }
 
-  if options.jobs is some(jobs) { cores.at_most(jobs) }
-  delivery = io.Folder.open_to_read(delivery_path)
-  draws = load_draws(manifest_path, options.seed, terms)
-
-  io.write_stdout(report.heading(options.seed, terms))
-  stock = Inventory.of(delivery, draws, io.stat(manifest_path))
-  effort = Effort { reads_per_folder: options.follow_up, most_folders: options.folders }
-  totals = cores.fold(
+  cores.fold(
     List.filled_by(draws.size, index => index),
     :in_order,
     Totals {},
@@ -90,6 +85,37 @@ fn check(manifest_path: Path, delivery_path: Path, terms: Terms, options: CheckO
       so_far.add(draws[index], examined)
     },
   )
+}
+
+fn check(manifest_path: Path, delivery_path: Path, terms: Terms, options: CheckOptions) -> u8 {
+  // No batch is judged until every one of its files has been looked for.
+  claim before verdict.decide(_, draw, stock) {
+    every file in draw.batch.files { stock.accounts_for(file) }
+  }
+
+  // Only the batches that were drawn are judged, and the heading gives that draw's seed and terms.
+  claim before verdict.decide(_, draw, _) {
+    any load_draws(_, _, _) returned drawn { drawn.has(draw) }
+  }
+
+  claim before report.heading(seed, stated) { load_draws(_, seed, stated) returned _ }
+
+  // The exit code is 1 exactly when a batch was rejected.
+  claim if succeeds { (result == 1) == was_any_rejected() }
+
+  // It reaches as many verdicts as there are batches.
+  claim if succeeds {
+    any load_draws(_, _, _) returned drawn { examine.examine.calls.size == drawn.size }
+  }
+
+  if options.jobs is some(jobs) { cores.at_most(jobs) }
+  delivery = io.Folder.open_to_read(delivery_path)
+  draws = load_draws(manifest_path, options.seed, terms)
+
+  io.write_stdout(report.heading(options.seed, terms))
+  stock = Inventory.of(delivery, draws, io.stat(manifest_path))
+  effort = Effort { reads_per_folder: options.follow_up, most_folders: options.folders }
+  totals = judge_all(delivery, draws, stock, effort)
 
   io.write_stdout(report.summary(totals, stock))
   if totals.rejected > 0 { return some_rejected }

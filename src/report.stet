@@ -108,8 +108,8 @@ fn failed_share(tally: Tally) -> Text {
 }
 
 pub data Totals {
-  accepted: Int = 0,
-  rejected: Int = 0,
+  accepted: Size = 0,
+  rejected: Size = 0,
   sample_reads: Int = 0,
   follow_up_reads: Int = 0,
 }
