@@ -123,6 +123,9 @@ fn Inventory.still_to_search(self, take level: List<Expected>) -> List<Expected>
 }
 
 fn Inventory.fail_all(edit self, files: [read File], fault: Fault) {
+  claim @has_failed_all(files)
+  claim every path, _ in old @faults { @faults.has(path) }
+
   for file in files { @faults[file.path] = fault }
 }
 
@@ -171,12 +174,26 @@ fn inspect(delivery: io.Folder, expected: Expected, manifest_stat: io.Stat?) -> 
   }
 }
 
+spec fn Inventory.has_failed_all(self, files: [read File]) -> Bool {
+  every file in files { @faults.has(file.path) }
+}
+
 fn compare(folder: io.Folder, expected: Expected, manifest_stat: io.Stat?) -> Inventory {
   claim if succeeds {
     every file in expected.files { result.accounts_for(file) }
   }
 
   // A name has to be in the listing, since some disks would also open it under another spelling.
+  claim before confirm(_, file) {
+    last io.Folder.list_names returned names and names.has(on_disk(file.name()))
+  }
+
+  claim if succeeds {
+    last io.Folder.list_names returned names and every name, below in expected.subfolders {
+      names.has(on_disk(name)) or result.has_failed_all(below)
+    }
+  }
+
   var found = Inventory {}, unclaimed = Set.of(folder.list_names())
   for name, below in expected.subfolders {
     if not unclaimed.has(on_disk(name)) { found.fail_all(below, :missing) }
@@ -216,7 +233,8 @@ fn confirm(folder: io.Folder, file: File) -> Fault? {
 
 // No file counts as confirmed in or below a folder that can't be listed.
 fn unconfirmed(expected: Expected, error: io.Error) -> Inventory {
-  claim every file in expected.files { result.faults.has(file.path) }
+  claim result.has_failed_all(expected.files)
+  claim every _, below in expected.subfolders { result.has_failed_all(below) }
 
   fault = Fault.of_error(error.reason)
   var found = Inventory {}
