@@ -11,6 +11,16 @@
 - **Is the risk for each batch, or for the delivery?** For each batch.
 - **Do the seed and the manifest alone fix the selection?** They fix the order in which files are
   drawn. The rate and the risk say how many are taken from the front of that order.
+- **Should a fault of the checking machine reject a batch?** It does. If the program runs out of
+  file descriptors, or may not list a folder, sound batches are rejected, with the reason beside
+  each file. It could stop with exit code 2 instead.
+- **Should wrong names and sizes steer the follow-up?** They don't. They're counted by folder, but
+  only failed reads make a folder a suspect or a cluster.
+- **Should a change that puts the modification time back fail a read?** It isn't noticed. Watching
+  the inode's change time would catch it, but a `chmod` during a read would then reject a batch.
+- **Must a read come from the disk itself?** It may come from the system's cache, so a check just
+  after a copy on the same machine may not see what the disk holds.
+- **Is `select` meant for spreadsheets?** No. It keeps a name such as `=1+1`, which one would run.
 
 ## Rules that must always hold
 1. A batch with the damage rate that we can't tolerate, or worse, is accepted no more often than the
@@ -27,14 +37,16 @@
 - A seed is UTF-8, and isn't empty.
 - The rate is rounded up to whole files, and to at least one, so `--damage 0%` means any damage.
 - A manifest is refused whole, with exit code 2, if it has a bad row, lists a path twice or lists no
-  files. A path has no part that's empty, `.` or `..`, and a checksum has all 8 digits. Blank
-  lines are skipped, and the spaces around a name are part of it.
+  files. A path has no part that's empty, `.` or `..`, and a checksum has all 8 digits. No two
+  columns have the same name. Blank lines are skipped, and the spaces around a name are part of it.
 - Batches are reported in the order in which the manifest first names them.
 - Every file in or below a folder that can't be listed fails on name or size. That folder is
   reported as `UNSEARCHED`, and those below it aren't.
 - A file whose size or modification time changes while it's read counts as one that can't be read.
   No read is tried again.
-- An unlisted folder is reported once, and isn't entered. The manifest may lie inside the delivery.
+- An unlisted folder is reported once, and isn't entered.
+- The manifest may lie inside the delivery, and neither it nor a hard link to it is reported as
+  unlisted. A folder that holds only the manifest is.
 - Even on a disk that ignores case, a file is missing if any part of its path differs in case.
 - A cluster is judged in the folder that directly holds the files, from follow-up reads alone.
   Follow-up skips the files that the sample read, and those that failed on name or size. It may

@@ -174,3 +174,16 @@ test "a folder that can't be searched is named once, without those below it" {
   expect inventory_for(["a/b/c/1"]).unsearched
     == [Failure { path: "a", fault: :unreadable(:not_folder) }]
 }
+
+test "folders are reported in order of path, however deep they are" {
+  put(["a/b/1", "a/b/x/2", "a/b/file", "c/1", "c/x", "file"])
+  found = inventory_for(["a/b/1", "a/b/file/1", "c/1", "file/1"])
+  expect found.unlisted == ["a/b/x/", "c/x"]
+  expect found.unsearched.map(folder => folder.path) == ["a/b/file", "file"]
+}
+
+test "a name that's listed as both a file and a folder is checked as both" {
+  put(["a/1"])
+  expect inventory_for(["a", "a/1"])
+    == Inventory { faults: Map.of_pairs([("a", Fault.not_a_file)]) }
+}
