@@ -432,3 +432,171 @@ test "no name can forge a line, wherever it's printed" with scenarios {
         """.replace("~", shown)
   })
 }
+
+// Each of these batches has two reels of three pages, which hold lines such as "courier 1 3".
+fn deliver_newspapers(titles: [Text]) {
+  var rows = "batch,path,size,crc32\n"
+  for title in titles {
+    for reel in 1..=2 {
+      for page in 1..=3 {
+        path = "{title}/reel{reel}/{page}.tif"
+        scan = "{title} {reel} {page}\n"
+        write_file("d/{path}", scan)
+        rows.add("{title},{path},{scan.size},{Int(crc.crc32(0, scan)).hex(8)}\n")
+      }
+    }
+  }
+
+  write_file("m.csv", rows)
+}
+
+test "the risk is for each batch, and isn't shared among them" with scenarios {
+  with_tool(() => {
+    deliver_newspapers(["courier", "gazette"])
+    command = "check m.csv d --damage 30% --risk 10% --seed 2027 --jobs 1"
+    expect run_command(command) == CommandResult {
+      stdout: """
+        Seed: 2027
+        A batch with 30% or more of its files damaged is accepted at most 10% of the time.
+
+        ACCEPTED courier (6 files): the sample of 4 passed
+        ACCEPTED gazette (6 files): the sample of 4 passed
+
+        Batches: 2 accepted, 0 rejected
+        Unlisted names: 0
+        Files read: 8 for samples, 0 for follow-up
+
+        """,
+    }
+  })
+}
+
+test "one failure rejects a batch" with scenarios {
+  with_tool(() => {
+    deliver_newspapers(["courier", "gazette"])
+    write_file("d/gazette/reel2/1.tif", "GAZETTE 2 1\n")
+    command = "check m.csv d --damage 0% --risk 0% --seed 2027 --follow-up 0"
+    expect run_command(command) == CommandResult {
+      exit_code: 1,
+      stdout: """
+        Seed: 2027
+        A batch with any of its files damaged is accepted at most 0% of the time.
+
+        ACCEPTED courier (6 files): the sample of 6 passed
+        REJECTED gazette (6 files): the sample of 6 failed at read 4
+          gazette/reel2/1.tif: CRC-32 is ce9e12d3, not acf89973
+
+        Batches: 1 accepted, 1 rejected
+        Unlisted names: 0
+        Files read: 10 for samples, 0 for follow-up
+
+        """,
+    }
+  })
+}
+
+test "wrong sizes don't steer the follow-up" with scenarios {
+  with_tool(() => {
+    deliver_newspapers(["courier"])
+    for page in 1..=2 { write_file("d/courier/reel2/{page}.tif", "c\n") }
+    command = "check m.csv d --damage 30% --risk 10% --seed 2027"
+    expect run_command(command) == CommandResult {
+      exit_code: 1,
+      stdout: """
+        Seed: 2027
+        A batch with 30% or more of its files damaged is accepted at most 10% of the time.
+
+        REJECTED courier (6 files): 2 files failed on name or size
+          2 files failed in courier/reel2/
+            courier/reel2/1.tif: size is 2, not 12
+            courier/reel2/2.tif: size is 2, not 12
+          Follow-up reads, which aren't part of the odds: 0 of 4 failed
+
+        Batches: 0 accepted, 1 rejected
+        Unlisted names: 0
+        Files read: 0 for samples, 4 for follow-up
+
+        """,
+    }
+  })
+}
+
+test "an unlisted name beside a batch's files doesn't reject it" with scenarios {
+  with_tool(() => {
+    write_file(
+      "m.csv",
+      """
+        batch,path,size,crc32
+        courier,courier/reel1/1.tif,12,ee53d372
+        courier,courier/reel1/2.tif,12,c57e80b1
+        courier,courier/reel1/3.tif,12,dc65b1f0
+        """,
+    )
+    for page in 1..=3 {
+      write_file("d/courier/reel1/{page}.tif", "courier 1 {page}\n")
+    }
+
+    write_file("d/courier/reel1/Thumbs.db", "x")
+    command = "check m.csv d --damage 50% --risk 10% --seed 2027"
+    expect run_command(command) == CommandResult {
+      exit_code: 3,
+      stdout: """
+        Seed: 2027
+        A batch with 50% or more of its files damaged is accepted at most 10% of the time.
+
+        ACCEPTED courier (3 files): the sample of 2 passed
+        UNLISTED courier/reel1/Thumbs.db
+
+        Batches: 1 accepted, 0 rejected
+        Unlisted names: 1
+        Files read: 2 for samples, 0 for follow-up
+
+        """,
+    }
+  })
+}
+
+test "a file below a folder that can't be listed rejects only its own batch" with scenarios {
+  with_tool(() => {
+    write_file(
+      "m.csv",
+      """
+        batch,path,size,crc32
+        courier,courier/1.tif,2,ddeaa107
+        gazette,gazette/reel1/left/1.tif,2,f6c7f2c4
+        """,
+    )
+    write_file("d/courier/1.tif", "a\n")
+    write_file("d/gazette/reel1", "not a folder\n")
+    command = "check m.csv d --damage 1% --risk 5% --seed 2027"
+    expect run_command(command) == CommandResult {
+      exit_code: 1,
+      stdout: """
+        Seed: 2027
+        A batch with 1% or more of its files damaged is accepted at most 5% of the time.
+
+        ACCEPTED courier (1 file): the sample of 1 passed
+        REJECTED gazette (1 file): 1 file failed on name or size
+          1 file failed in gazette/reel1/left/
+            gazette/reel1/left/1.tif: can't be read: it isn't a folder
+        UNSEARCHED gazette/reel1/: can't be read: it isn't a folder
+
+        Batches: 1 accepted, 1 rejected
+        Unlisted names: 0
+        Files read: 1 for samples, 0 for follow-up
+
+        """,
+    }
+  })
+}
+
+test "select keeps a name that a spreadsheet would run" with scenarios {
+  with_tool(() => {
+    write_file(
+      "m.csv",
+      "batch,path,size,crc32\ncourier,=1+1,2,ddeaa107\ncourier,2.tif,2,f6c7f2c4\n",
+    )
+    expect run_command("select m.csv --damage 0% --risk 0% --seed 2027")
+      == CommandResult { stdout: "batch,path\ncourier,=1+1\ncourier,2.tif\n" }
+  })
+}
