@@ -1,0 +1,64 @@
+#!/usr/bin/env python3
+"""Lowers the limit on open files. A check has to give its usual report, or stop with a start of it."""
+import os
+import re
+import resource
+import subprocess
+import sys
+import zlib
+
+sys.dont_write_bytecode = True
+from deliveries import deliver, write
+
+ADVICE = "spotcheck: too many files are open: try a lower --jobs, or a higher limit (ulimit -n)\n"
+
+
+def check_with_limit(limit, options):
+    return subprocess.run(
+        [os.environ["PROGRAM"], "check", "manifest.csv", "delivery", "--seed", "2027", *options],
+        preexec_fn=lambda: resource.setrlimit(resource.RLIMIT_NOFILE, limit),
+        capture_output=True,
+        text=True,
+        timeout=60,
+    )
+
+
+def try_each_limit(exit_code, *options):
+    usual = check_with_limit(resource.getrlimit(resource.RLIMIT_NOFILE), options)
+    assert (usual.returncode, usual.stderr) == (exit_code, ""), usual
+
+    # It may stop before it has printed anything, or after the heading or a whole batch.
+    ends = re.finditer(r"^(?=ACCEPTED|REJECTED)", usual.stdout, re.MULTILINE)
+    starts = ["", *(usual.stdout[:end.start()] for end in ends)]
+    exit_codes = set()
+    for limit in range(32, 0, -1):
+        result = check_with_limit((limit, limit), options)
+        exit_codes.add(result.returncode)
+        if result.returncode == 2:
+            assert result.stdout in starts and result.stderr.endswith(ADVICE), (limit, result)
+        else:
+            assert (result.returncode, result.stdout) == (exit_code, usual.stdout), (limit, result)
+    assert exit_codes == {2, exit_code}
+
+
+# With many folders, it runs out while it confirms names and sizes.
+deliver(batches=3, reels=20, pages=20)
+for page in range(20):
+    write(f"b1/reel7/{page}.tif", b"a damaged page")
+os.remove("delivery/b2/reel12/4.tif")
+write("b0/reel3/Thumbs.db", b"")
+for jobs in "1", "4":
+    try_each_limit(1, "--damage", "1%", "--risk", "5%", "--jobs", jobs)
+
+# With large files in one folder, it runs out while it reads. They're all holes, and take no room.
+SIZE = 20_000_000
+checksum = zlib.crc32(bytes(SIZE))
+os.makedirs("flat/delivery")
+os.chdir("flat")
+with open("manifest.csv", "w") as manifest:
+    print("batch,path,size,crc32", file=manifest)
+    for number in range(8 * 3):
+        with open(f"delivery/{number}.tif", "wb") as file:
+            file.truncate(SIZE)
+        print(f"b{number // 3},{number}.tif,{SIZE},{checksum:08x}", file=manifest)
+try_each_limit(0, "--damage", "0%", "--risk", "0%", "--jobs", "4")
