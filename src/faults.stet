@@ -1,15 +1,28 @@
 // The ways in which a listed file can be wrong.
+import io
 import system { FsError }
+import ./contents
 
 pub type Fault =
   | missing
   | not_a_file
   | wrong_size(found: Int, listed: Int)
   | wrong_checksum(found: u32, listed: u32)
-  | unreadable(FsError)
+  | unreadable(DeliveryError)
+
+// A fault goes to the supplier, so it's never that our own machine ran out of open files.
+pub type DeliveryError = FsError where it is not :too_many
 
 pub data Failure { path: Text, fault: Fault }
 
 pub fn Fault.of_error(reason: FsError) -> Fault {
   if reason is :missing { :missing } else { :unreadable(reason) }
+}
+
+// True if no look at the delivery, and no read of it, was refused because too many files are open.
+pub spec fn never_ran_out_of_files() -> Bool {
+  every io.Folder.subfolder failed error { error.reason is not :too_many }
+    and every io.Folder.list_names failed error { error.reason is not :too_many }
+    and every io.Folder.stat failed error { error.reason is not :too_many }
+    and every contents.measure failed error { error.reason is not :too_many }
 }

@@ -4,6 +4,7 @@ import cores
 import io
 import ./draw { Draw, Seed }
 import ./examine
+import ./faults { never_ran_out_of_files }
 import ./follow_up { Effort }
 import ./inventory { Inventory }
 import ./manifest
@@ -107,6 +108,9 @@ fn check(manifest_path: Path, delivery_path: Path, terms: Terms, options: CheckO
   claim if succeeds {
     any load_draws(_, _, _) returned drawn { examine.examine.calls.size == drawn.size }
   }
+
+  // It never finishes once it has been told that too many files are open.
+  claim if succeeds { never_ran_out_of_files() }
 
   if options.jobs is some(jobs) { cores.at_most(jobs) }
   delivery = io.Folder.open_to_read(delivery_path)
