@@ -1,7 +1,7 @@
 // Compares a file's contents with the manifest.
 import crc
 import io
-import ./faults { Fault }
+import ./faults { DeliveryError, Fault }
 import ./manifest { File, on_disk }
 
 data Measured { size: Int, checksum: u32 }
@@ -15,20 +15,21 @@ spec fn describes(name: Str, size: Int, checksum: u32) -> Bool {
   }
 }
 
-// Returns none if the file is sound. It can't fail, so a caller has no error that it could skip.
+// Returns none if the file is sound. It fails only with an error that isn't about the delivery.
 pub fn verify(delivery: io.Folder, file: File) -> Fault? {
   claim never uses files except [files.read]
   claim measure.calls.size == 1
-  claim (result is none) == any measure(_, path) returned found {
+  claim fails == any measure failed error { error.reason is :too_many | :canceled }
+  claim (succeeds and result is none) == any measure(_, path) returned found {
     path == on_disk(file.path) and found.size == file.size and found.checksum == file.checksum
   }
 
   // A file whose bytes don't match the manifest never passes.
-  claim if result is none {
+  claim if succeeds and result is none {
     describes(delivery.name_of(on_disk(file.path)), file.size, file.checksum)
   }
 
-  found = measure(delivery, on_disk(file.path)) catch e { return Fault.of_error(e.reason) }
+  found = measure(delivery, on_disk(file.path)) catch e { return Fault.of_error(e) }
   if found.size != file.size { return :wrong_size(found.size, file.size) }
   if found.checksum != file.checksum { return :wrong_checksum(found.checksum, file.checksum) }
   none
@@ -45,6 +46,8 @@ fn measure(delivery: io.Folder, path: Str) -> Measured {
   file = delivery.open(path)
   opened = file.stat()
   file.fail_if_changed(() => read_through(file)) catch e {
+    if DeliveryError.of(e.reason) is none { fail e }
+
     // A file that shrinks makes the read itself fail, with a reason that doesn't say so.
     fail if file.stat() == opened { e } else { file.error(:changed) }
   }

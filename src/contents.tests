@@ -45,3 +45,16 @@ test "no link is followed, even to a sound file" {
   listed = File { ..page, path: each("near", "far", "linked/page") }
   expect verify(io.Folder.open_to_read("d"), listed) == :unreadable(:link)
 }
+
+test "a read that's refused or canceled stops the check, even if the file has changed" {
+  Fs.files["d/page"] = "123456789"
+  delivery = io.Folder.open_to_read("d")
+  if each(true, false) {
+    // The first two looks, as it's opened, see another size than the later ones.
+    earlier = io.Stat { ..delivery.open("page").stat(), size: 1 }
+    for _ in 0..2 { Disk.stat_file.answer_next(:ok(earlier)) }
+  }
+
+  Disk.read_at_yielding.answer_next(each(:failed(:too_many), :canceled))
+  expect verify(delivery, page) fails io.Error { reason: :too_many | :canceled, .. }
+}

@@ -11,8 +11,10 @@ pub fn examine(delivery: io.Folder, draw: Draw, stock: Inventory, effort: Effort
   // The verdict is reached once, before any follow-up read, and is passed on as it was.
   claim verdict.decide.calls.size == 1
   claim before follow_up.investigate(_, _, _, _, _) { verdict.decide returned _ }
-  claim any verdict.decide(_, drawn, found) returned decided {
-    drawn == draw and identical(found, stock) and result.verdict == decided
+  claim if succeeds {
+    any verdict.decide(_, drawn, found) returned decided {
+      drawn == draw and identical(found, stock) and result.verdict == decided
+    }
   }
 
   outcome = verdict.decide(delivery, draw, stock)

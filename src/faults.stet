@@ -10,12 +10,15 @@ pub type Fault =
   | wrong_checksum(found: u32, listed: u32)
   | unreadable(DeliveryError)
 
-// A fault goes to the supplier, so it's never that our own machine ran out of open files.
-pub type DeliveryError = FsError where it is not :too_many
+// A fault goes to the supplier, so it's never that our own machine ran out of open files. Nor is it
+// that a read was canceled, as those on the other cores are when the check stops.
+pub type DeliveryError = FsError where it is not :too_many | :canceled
 
 pub data Failure { path: Text, fault: Fault }
 
-pub fn Fault.of_error(reason: FsError) -> Fault {
+// Fails with the error itself if it isn't about the delivery, which stops the check.
+pub fn Fault.of_error(error: io.Error) -> Fault {
+  reason = DeliveryError.of(error.reason) else fail error
   if reason is :missing { :missing } else { :unreadable(reason) }
 }
 

@@ -33,8 +33,8 @@ pub fn investigate(
   claim if outcome is :accepted or effort.reads_per_folder == 0 { contents.verify never called }
 
   // Every read is counted, and there are no more than the survey's and each suspect's share.
-  claim contents.verify.calls.size == (result?.reads else 0)
-  claim if result is some(found) {
+  claim if succeeds { contents.verify.calls.size == (result?.reads else 0) }
+  claim if succeeds and result is some(found) {
     found.suspects.size <= effort.most_folders
       and found.reads
         <= max(draw.sample_size, effort.reads_per_folder)
@@ -42,7 +42,7 @@ pub fn investigate(
   }
 
   // The suspects are the folders with the most failures.
-  claim if result is some(found) {
+  claim if succeeds and result is some(found) {
     any folders_by_failures(given, _) returned leads {
       given == outcome
         and found.suspects.map(suspect => suspect.folder) == leads.first_items(effort.most_folders)
@@ -103,7 +103,7 @@ fn folders_of(files: [File]) -> Set<Str> {
 }
 
 fn read_all(delivery: io.Folder, files: [read File]) -> List<Failure> {
-  claim contents.verify.calls.size == files.size
+  claim if succeeds { contents.verify.calls.size == files.size }
 
   var failures = List<Failure>()
   for file in files {

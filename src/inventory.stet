@@ -2,7 +2,7 @@
 import cores
 import io
 import ./draw { Draw }
-import ./faults { Failure, Fault }
+import ./faults { DeliveryError, Failure, Fault }
 import ./manifest { File, on_disk, split_path }
 
 pub data Inventory {
@@ -56,8 +56,10 @@ pub spec fn Inventory.accounts_for(self, file: File) -> Bool {
 
 // `manifest_stat` keeps the manifest from being reported, if it lies inside the delivery.
 pub fn Inventory.of(delivery: io.Folder, draws: [Draw], manifest_stat: io.Stat?) -> Inventory {
-  claim every draw in draws {
-    every file in draw.batch.files { result.accounts_for(file) }
+  claim if succeeds {
+    every draw in draws {
+      every file in draw.batch.files { result.accounts_for(file) }
+    }
   }
 
   // It goes down a level at a time, so that a folder is entered only if its parent listed it.
@@ -170,7 +172,7 @@ fn inspect(delivery: io.Folder, expected: Expected, manifest_stat: io.Stat?) -> 
     if expected.path.is_empty() { return compare(delivery, expected, manifest_stat) }
     compare(delivery.subfolder(on_disk(expected.path)), expected, manifest_stat)
   } catch e {
-    unconfirmed(expected, e)
+    unconfirmed(expected, Fault.of_error(e))
   }
 }
 
@@ -208,7 +210,11 @@ fn compare(folder: io.Folder, expected: Expected, manifest_stat: io.Stat?) -> In
   for name, _ in expected.subfolders { _ = unclaimed.swap_remove(on_disk(name)) }
   for name in unclaimed.keys().sorted() {
     // A name that can't be examined is unlisted all the same.
-    stat = folder.stat(name) catch _ { none }
+    stat = folder.stat(name) catch e {
+      if DeliveryError.of(e.reason) is none { fail e }
+      none
+    }
+
     if stat is some(it) and manifest_stat is some(own) and it.is_same_file(own) { continue }
     found.unlisted.push(expected.path_of(name) + if stat?.kind == :folder { "/" } else { "" })
   }
@@ -217,14 +223,14 @@ fn compare(folder: io.Folder, expected: Expected, manifest_stat: io.Stat?) -> In
 }
 
 fn confirm(folder: io.Folder, file: File) -> Fault? {
-  claim (result is none) == any io.Folder.stat(asked, name) returned some(stat) {
+  claim (succeeds and result is none) == any io.Folder.stat(asked, name) returned some(stat) {
     identical(asked, folder)
       and name == on_disk(file.name())
       and stat.kind == :file
       and stat.size == file.size
   }
 
-  found = folder.stat(on_disk(file.name())) catch e { return Fault.of_error(e.reason) }
+  found = folder.stat(on_disk(file.name())) catch e { return Fault.of_error(e) }
   stat = found else return :missing
   if stat.kind != :file { return :not_a_file }
   if stat.size != file.size { return :wrong_size(stat.size, file.size) }
@@ -232,11 +238,10 @@ fn confirm(folder: io.Folder, file: File) -> Fault? {
 }
 
 // No file counts as confirmed in or below a folder that can't be listed.
-fn unconfirmed(expected: Expected, error: io.Error) -> Inventory {
+fn unconfirmed(expected: Expected, fault: Fault) -> Inventory {
   claim result.has_failed_all(expected.files)
   claim every _, below in expected.subfolders { result.has_failed_all(below) }
 
-  fault = Fault.of_error(error.reason)
   var found = Inventory {}
   found.fail_all(expected.files, fault)
   for _, below in expected.subfolders { found.fail_all(below, fault) }

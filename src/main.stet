@@ -143,8 +143,17 @@ fn run(options: Options) -> u8 {
       draws = load_draws(listing.path(), chosen.seed, terms)
       io.write_stdout(report.selection(draws, Terminal.is_terminal(:output)))
     }
-    :check(listing, delivery, chosen) =>
-      return check(listing.path(), delivery.path(), terms, chosen)
+    :check(listing, delivery, chosen) => {
+      return check(listing.path(), delivery.path(), terms, chosen) catch io.Error(problem) {
+        if problem.reason is not :too_many { fail problem }
+
+        // This names no file, since the one that happened to be refused isn't at fault.
+        io.report(
+          could_not_run,
+          "spotcheck: too many files are open: try a lower --jobs, or a higher limit (ulimit -n)",
+        )
+      }
+    }
   }
 
   0

@@ -280,7 +280,8 @@ Countdown is Refusal {
 
 with Refusal = Countdown {}
 
-// A machine that can refuse any operation that opens, lists, looks at or reads a file.
+// A machine that can refuse any operation that opens, lists, looks at or reads a file. It leaves
+// out `stat_file`, since an `io.Reader` does without that if it fails, and doesn't tell us.
 type ShortOfFiles {}
 
 ShortOfFiles is Fs {
@@ -300,8 +301,8 @@ ShortOfFiles is Disk {
     if Refusal.is_due() { :failed(:too_many) } else { Disk.open(at, mode, access) }
   }
 
-  fn stat_file(self, file: OpenFile) -> Disk.stat_file {
-    if Refusal.is_due() { :failed(:too_many) } else { Disk.stat_file(file) }
+  fn size(self, file: OpenFile) -> Disk.size {
+    if Refusal.is_due() { :failed(:too_many) } else { Disk.size(file) }
   }
 
   fn read_at_yielding(self, file: OpenFile, at: Int, edit into: [u8]) -> Disk.read_at_yielding {
@@ -325,7 +326,7 @@ ShortOfFiles is Disk {
     resize,
     reserve,
     truncate_and_reopen,
-    size,
+    stat_file,
     lock,
     is_locked,
     sync_parent,

@@ -30,17 +30,23 @@ pub fn decide(delivery: io.Folder, draw: Draw, stock: Inventory) -> Verdict {
       and file == draw.batch.files[contents.verify.calls.size]
   }
 
-  claim contents.verify.calls.size == result.reads(draw)
-  claim if result is :accepted { contents.verify.calls.size == draw.sample_size }
+  claim if succeeds { contents.verify.calls.size == result.reads(draw) }
+  claim if succeeds and result is :accepted { contents.verify.calls.size == draw.sample_size }
 
   // It reads nothing more once a file has failed.
   claim before contents.verify(_, _) {
     is_complete(draw, stock) and every contents.verify(_, _) returned fault { fault is none }
   }
 
+  // There's no verdict exactly when a read stops the check, and no file is read after that one.
+  claim fails == (contents.verify failed _)
+  claim before contents.verify(_, _) { contents.verify never failed }
+
   // The batch is accepted exactly when nothing failed.
-  claim (result is :accepted)
-    == (is_complete(draw, stock) and every contents.verify(_, _) returned fault { fault is none })
+  claim if succeeds {
+    (result is :accepted)
+      == (is_complete(draw, stock) and every contents.verify(_, _) returned fault { fault is none })
+  }
 
   known = stock.failures_among(draw.batch.files)
   if not known.is_empty() { return :failed_inventory(known) }
