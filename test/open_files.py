@@ -1,5 +1,6 @@
 #!/usr/bin/env python3
-"""Lowers the limit on open files. A check has to give its usual report, or stop with a start of it."""
+"""Lowers the limit on open files. A check must give its usual report, or stop with part of it."""
+import glob
 import os
 import re
 import resource
@@ -14,6 +15,11 @@ ADVICE = "spotcheck: too many files are open: try a lower --jobs, or a higher li
 
 
 def check_with_limit(limit, options):
+    # A read that isn't in the cache has to wait, and a core needs open files of its own for that.
+    for path in glob.glob("delivery/*.tif"):
+        with open(path, "rb") as file:
+            os.posix_fadvise(file.fileno(), 0, 0, os.POSIX_FADV_DONTNEED)
+
     return subprocess.run(
         [os.environ["PROGRAM"], "check", "manifest.csv", "delivery", "--seed", "2027", *options],
         preexec_fn=lambda: resource.setrlimit(resource.RLIMIT_NOFILE, limit),
@@ -50,15 +56,18 @@ write("b0/reel3/Thumbs.db", b"")
 for jobs in "1", "4":
     try_each_limit(1, "--damage", "1%", "--risk", "5%", "--jobs", jobs)
 
-# With large files in one folder, it runs out while it reads. They're all holes, and take no room.
-SIZE = 20_000_000
-checksum = zlib.crc32(bytes(SIZE))
+# With large files in one folder, it runs out while it reads. Only their starts take room.
+START, SIZE = b"x" * 500_000, 20_000_000
+checksum = zlib.crc32(START.ljust(SIZE, b"\0"))
 os.makedirs("flat/delivery")
 os.chdir("flat")
 with open("manifest.csv", "w") as manifest:
     print("batch,path,size,crc32", file=manifest)
     for number in range(8 * 3):
         with open(f"delivery/{number}.tif", "wb") as file:
+            file.write(START)
             file.truncate(SIZE)
+            os.fsync(file)
         print(f"b{number // 3},{number}.tif,{SIZE},{checksum:08x}", file=manifest)
-try_each_limit(0, "--damage", "0%", "--risk", "0%", "--jobs", "4")
+for jobs in "2", "4":
+    try_each_limit(0, "--damage", "0%", "--risk", "0%", "--jobs", jobs)
