@@ -12,6 +12,7 @@ import ./odds { Risk, Terms }
 import ./percent { Percent }
 import ./report { Totals }
 import ./verdict
+import ./workers
 
 // Accepts or rejects each batch of a delivery by reading a random sample of its files.
 data Options {
@@ -115,6 +116,7 @@ fn check(manifest_path: Path, delivery_path: Path, terms: Terms, options: CheckO
   if options.jobs is some(jobs) { cores.at_most(jobs) }
   delivery = io.Folder.open_to_read(delivery_path)
   draws = load_draws(manifest_path, options.seed, terms)
+  workers.start(delivery_path, draws)
 
   io.write_stdout(report.heading(options.seed, terms))
   stock = Inventory.of(delivery, draws, io.stat(manifest_path))

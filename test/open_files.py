@@ -12,6 +12,7 @@ sys.dont_write_bytecode = True
 from deliveries import deliver, write
 
 ADVICE = "spotcheck: too many files are open: try a lower --jobs, or a higher limit (ulimit -n)\n"
+EVERY_FILE = ["--damage", "0%", "--risk", "0%"]
 
 
 def check_with_limit(limit, options):
@@ -70,4 +71,11 @@ with open("manifest.csv", "w") as manifest:
             os.fsync(file)
         print(f"b{number // 3},{number}.tif,{SIZE},{checksum:08x}", file=manifest)
 for jobs in "2", "4":
-    try_each_limit(0, "--damage", "0%", "--risk", "0%", "--jobs", jobs)
+    try_each_limit(0, *EVERY_FILE, "--jobs", jobs)
+
+# One batch in one folder has work for one core, so it needs no open files for the others.
+with open("manifest.csv", "w") as manifest:
+    print(f"batch,path,size,crc32\nb,0.tif,{SIZE},{checksum:08x}", file=manifest)
+for limit in range(1, 16):
+    one, four = (check_with_limit((limit, limit), [*EVERY_FILE, "--jobs", jobs]) for jobs in "14")
+    assert (four.returncode, four.stdout) == (one.returncode, one.stdout), (limit, four)
