@@ -1,6 +1,7 @@
 // Takes one batch from its draw to its result.
 import io
 import ./draw { Draw }
+import ./faults { never_ran_out_of_files }
 import ./follow_up { Effort, FollowUp }
 import ./inventory { Inventory }
 import ./verdict { Verdict }
@@ -16,6 +17,9 @@ pub fn examine(delivery: io.Folder, draw: Draw, stock: Inventory, effort: Effort
       drawn == draw and identical(found, stock) and result.verdict == decided
     }
   }
+
+  // A batch has no result if one of its reads found too many files open.
+  claim if succeeds { never_ran_out_of_files() }
 
   outcome = verdict.decide(delivery, draw, stock)
   Examined {

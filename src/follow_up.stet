@@ -7,7 +7,7 @@ import io
 import ./cluster { Finding, Tally }
 import ./contents
 import ./draw { Draw }
-import ./faults { Failure }
+import ./faults { Failure, never_ran_out_of_files }
 import ./inventory { Inventory }
 import ./manifest { File, split_path }
 import ./verdict { Verdict }
@@ -31,6 +31,7 @@ pub fn investigate(
   effort: Effort,
 ) -> FollowUp? {
   claim if outcome is :accepted or effort.reads_per_folder == 0 { contents.verify never called }
+  claim if succeeds { never_ran_out_of_files() }
 
   // Every read is counted, and there are no more than the survey's and each suspect's share.
   claim if succeeds { contents.verify.calls.size == (result?.reads else 0) }
@@ -104,6 +105,7 @@ fn folders_of(files: [File]) -> Set<Str> {
 
 fn read_all(delivery: io.Folder, files: [read File]) -> List<Failure> {
   claim if succeeds { contents.verify.calls.size == files.size }
+  claim if succeeds { never_ran_out_of_files() }
 
   var failures = List<Failure>()
   for file in files {

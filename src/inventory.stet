@@ -2,7 +2,7 @@
 import cores
 import io
 import ./draw { Draw }
-import ./faults { DeliveryError, Failure, Fault }
+import ./faults { DeliveryError, Failure, Fault, never_ran_out_of_files }
 import ./manifest { File, on_disk, split_path }
 
 pub data Inventory {
@@ -56,6 +56,7 @@ pub spec fn Inventory.accounts_for(self, file: File) -> Bool {
 
 // `manifest_stat` keeps the manifest from being reported, if it lies inside the delivery.
 pub fn Inventory.of(delivery: io.Folder, draws: [Draw], manifest_stat: io.Stat?) -> Inventory {
+  claim if succeeds { never_ran_out_of_files() }
   claim if succeeds {
     every draw in draws {
       every file in draw.batch.files { result.accounts_for(file) }
@@ -181,6 +182,7 @@ spec fn Inventory.has_failed_all(self, files: [read File]) -> Bool {
 }
 
 fn compare(folder: io.Folder, expected: Expected, manifest_stat: io.Stat?) -> Inventory {
+  claim never_ran_out_of_files() or fails io.Error { reason: :too_many, .. }
   claim if succeeds {
     every file in expected.files { result.accounts_for(file) }
   }
@@ -208,7 +210,21 @@ fn compare(folder: io.Folder, expected: Expected, manifest_stat: io.Stat?) -> In
   }
 
   for name, _ in expected.subfolders { _ = unclaimed.swap_remove(on_disk(name)) }
-  for name in unclaimed.keys().sorted() {
+  found.unlisted = unlisted_paths(folder, expected, unclaimed.keys().sorted(), manifest_stat)
+  found
+}
+
+// Returns the paths of these names in the folder, leaving out the manifest.
+fn unlisted_paths(
+  folder: io.Folder,
+  expected: Expected,
+  names: [Text],
+  manifest_stat: io.Stat?,
+) -> List<Text> {
+  claim never_ran_out_of_files() or fails io.Error { reason: :too_many, .. }
+
+  var paths = List<Text>()
+  for name in names {
     // A name that can't be examined is unlisted all the same.
     stat = folder.stat(name) catch e {
       if DeliveryError.of(e.reason) is none { fail e }
@@ -216,10 +232,10 @@ fn compare(folder: io.Folder, expected: Expected, manifest_stat: io.Stat?) -> In
     }
 
     if stat is some(it) and manifest_stat is some(own) and it.is_same_file(own) { continue }
-    found.unlisted.push(expected.path_of(name) + if stat?.kind == :folder { "/" } else { "" })
+    paths.push(expected.path_of(name) + if stat?.kind == :folder { "/" } else { "" })
   }
 
-  found
+  paths
 }
 
 fn confirm(folder: io.Folder, file: File) -> Fault? {

@@ -2,7 +2,7 @@
 import io
 import ./contents
 import ./draw { Draw }
-import ./faults { Failure }
+import ./faults { Failure, never_ran_out_of_files }
 import ./inventory { Inventory }
 
 pub type Verdict =
@@ -41,6 +41,7 @@ pub fn decide(delivery: io.Folder, draw: Draw, stock: Inventory) -> Verdict {
   // There's no verdict exactly when a read stops the check, and no file is read after that one.
   claim fails == (contents.verify failed _)
   claim before contents.verify(_, _) { contents.verify never failed }
+  claim if succeeds { never_ran_out_of_files() }
 
   // The batch is accepted exactly when nothing failed.
   claim if succeeds {
