@@ -1,18 +1,22 @@
 # Notes
 
 ## Open questions about the spec
-- **Should running out of open files reject a batch?** It does, with the reason beside each file.
-  The owner wants exit code 2 instead.
+None.
 
 ## Rules that must always hold
 1. A batch with the damage rate that we can't tolerate, or worse, is accepted no more often than the
    risk that we stated.
 2. We read no more than it takes to accept or reject a batch.
 3. The same seed and manifest always select the same files.
-4. A sampled file that can't be read counts as a failure, and is never replaced by another.
+4. A sampled file that can't be read counts as a failure, and is never replaced by another. The one
+   exception is when too many files are open. Its batch then gets no verdict, and no other file is
+   read in its place.
 5. Follow-up reads never change a verdict or the stated odds.
 6. A batch with a missing file, or a file of the wrong size, is never accepted.
 7. The check never changes the delivery, and reads nothing outside it but the manifest.
+8. Whatever the limit on open files, a check either gives the same report and exit code as without
+   it, or stops with exit code 2 having printed only a start of that report.
+9. A batch is never accepted unless every file of its sample was read and passed.
 
 ## Other rules that a user would notice
 - One failure rejects a batch, even one with less damage than the intolerable rate. The risk is for
@@ -30,8 +34,11 @@
   files. A path has no part that's empty, `.` or `..`, and a checksum has all 8 digits. No two
   columns have the same name. Blank lines are skipped, and the spaces around a name are part of it.
 - Batches are reported in the order in which the manifest first names them.
-- Every file in or below a folder that can't be listed fails on name or size, and so rejects its
-  batch. That folder is reported as `UNSEARCHED`, and those below it aren't.
+- If too many files are open, at any step, `check` stops. It prints no part of a batch and no
+  totals, and names no file or folder as failed, `UNSEARCHED` or `UNLISTED` for that reason. It
+  also stops if there's no room for the two open files that each of its cores needs.
+- Every file in or below a folder that can't be listed for any other reason fails on name or size,
+  and so rejects its batch. That folder is reported as `UNSEARCHED`, and those below it aren't.
 - A file whose size or modification time changes while it's read counts as one that can't be read.
   A change that keeps the size and puts the time back isn't noticed. No read is tried again.
 - A read may come from the system's cache, and not from the disk.
