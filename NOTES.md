@@ -16,20 +16,32 @@ None.
 7. The check never changes the delivery, and reads nothing outside it but the manifest.
 8. Whatever the limit on open files, a check either gives the same report and exit code as without
    it, or stops with exit code 2 having printed only a start of that report.
-9. A batch is never accepted unless every file of its sample was read and passed.
+9. A batch is never accepted until so many files of its sample were read and passed that the rest
+   can't exceed its allowance. Without `--tolerate` the allowance is 0, so that's every file.
+10. With `--tolerate`, a batch with the right names and sizes, and the tolerated damage or less, is
+    rejected no more often than the supplier's risk. No smaller sample meets both risks.
+11. A check that accepts every batch never exits with 0 or 3 if a file that it read failed.
 
 ## Other rules that a user would notice
-- One failure rejects a batch, even one with less damage than the intolerable rate. The risk is for
-  each batch, and not for the delivery.
+- Without `--tolerate`, one failure rejects a batch, even one with less damage than the intolerable
+  rate. Each risk is for each batch, and not for the delivery.
+- `--tolerate` and `--supplier-risk` are given both or neither. The tolerated rate is below
+  `--damage`, so it can't go with `--damage 0%`. It's rounded down to whole files, which may be none.
+- A chance that equals its risk meets it. Only one allowance meets both risks at the smallest sample.
+- If a batch would need an allowance over 50, every command prints nothing and exits with 2. It
+  names the first such batch in the manifest, even if that batch has a missing file.
+- With `--tolerate`, a verdict gives its failures, reads and allowance even if the allowance is 0.
+- An accepted batch is followed up only if its sample had a failure. Its failed files are counted
+  from the sample and the follow-up together.
 - The manifest is CSV with CRC-32, which catches accidents, and not a forger.
-- The seed and the manifest fix the order in which files are drawn. The rate and the risk say how
+- The seed and the manifest fix the order in which files are drawn. The rates and the risks say how
   many are taken from the front of that order.
 - A missing file or a wrong size rejects its batch, and doesn't steer the follow-up. Only failed
   reads make a folder a suspect or a cluster.
 - An unlisted name belongs to no batch, and rejects none.
-- A rate or a risk needs its % sign, and has at most 9 decimal places. The risk is below 100%.
+- A rate or a risk needs its % sign, and has at most 9 decimal places. A risk is below 100%.
 - A seed is UTF-8, and isn't empty.
-- The rate is rounded up to whole files, and to at least one, so `--damage 0%` means any damage.
+- `--damage` is rounded up to whole files, and to at least one, so `--damage 0%` means any damage.
 - A manifest is refused whole, with exit code 2, if it has a bad row, lists a path twice or lists no
   files. A path has no part that's empty, `.` or `..`, and a checksum has all 8 digits. No two
   columns have the same name. Blank lines are skipped, and the spaces around a name are part of it.
@@ -49,7 +61,7 @@ None.
 - A cluster is judged in the folder that directly holds the files, from follow-up reads alone.
   Follow-up skips the files that the sample read, and those that failed on name or size. It may
   read selected files that the sample stopped short of.
-- The sample's failure counts toward which folders are followed up. Of folders with equally many
+- All the sample's failures count toward which folders are followed up. Of folders with equally many
   failures, the one whose failure was read first goes first.
 - `plan` and `check` show a control character in a name, or a byte that isn't UTF-8, as U+FFFD.
   So does `select` on a terminal. To a pipe or a file it gives each name exactly, even one such as
