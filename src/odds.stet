@@ -1,4 +1,4 @@
-// Works out how many files of a batch to sample.
+// Works out how many files of a batch to sample, if none of them may fail.
 //
 // A sample is drawn without replacement, and one failure rejects the batch. So a damaged batch is
 // accepted only if the sample misses all of its damaged files. That chance is a ratio of two whole
@@ -10,8 +10,12 @@ part proofs/odds
 
 pub type Risk = Percent where it.parts < whole, "must be below 100%"
 
+// The damage rate that staff accept, and the supplier's risk that such a batch is rejected.
+pub data Tolerance { rate: Percent, risk: Risk }
+
 // What staff state: the damage rate that they can't tolerate, and the risk of missing it.
-pub data Terms { damage: Percent, risk: Risk }
+pub data Terms { damage: Percent, risk: Risk, tolerance: Tolerance? = none }
+  where if tolerance is some(given) { given.rate.parts < damage.parts } else { true }
 
 // The number of ways to draw `count` of `files` files, one after another.
 pub spec fn draws(files: Int, count: Int) -> Int {
@@ -38,7 +42,7 @@ pub fn intolerable_count(files: Size, rate: Percent) -> Size {
   max(Size((i128(files) * rate.parts + whole - 1) / whole), 1)
 }
 
-// Returns the smallest sample that meets the terms.
+// Returns the smallest sample that meets our risk with no allowance. It ignores any tolerance.
 pub fn sample_size(files: Size, terms: Terms) -> Size {
   require files >= 1
   claim 1 <= result <= files
