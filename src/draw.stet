@@ -3,6 +3,7 @@ import sha256
 import system
 import ./manifest { Batch, File }
 import ./odds { Terms }
+import ./sampling
 
 // An argument's invalid bytes reach us escaped, and so wouldn't be hashed as they were typed.
 pub type Seed = Text
@@ -32,18 +33,26 @@ fn lot(seed: Seed, path: Str) -> u64 {
 
 // A batch with its files in the order of their lots. The sample is the first so many. It's fixed
 // before the delivery is touched, so nothing that's found on the disk can change it.
-pub type Draw { pub readonly batch: Batch, pub readonly sample_size: Size }
-  claim 1 <= @sample_size <= @batch.files.size
+pub type Draw {
+  pub readonly batch: Batch,
+  pub readonly sample_size: Size,
+  pub readonly allowance: Size,  // how many of the sample may fail
+}
+  claim @allowance < @sample_size <= @batch.files.size
 
 pub fn Draw.new(take batch: Batch, seed: Seed, terms: Terms) -> Draw uses nothing {
-  claim is_permutation(result.batch.files, old batch.files)
-  claim is_in_drawn_order(result.batch.files, seed)
-  claim result.batch.name == old batch.name
-  claim result.sample_size == odds.sample_size(old batch.files.size, terms)
+  claim if succeeds { is_permutation(result.batch.files, old batch.files) }
+  claim if succeeds { is_in_drawn_order(result.batch.files, seed) }
+  claim if succeeds { result.batch.name == old batch.name }
+  claim if terms.tolerance is none {
+    succeeds
+      and result.sample_size == odds.sample_size(old batch.files.size, terms)
+      and result.allowance == 0
+  }
 
+  plan = sampling.plan_for(batch, terms)
   batch.files.sort_by(file => lot(seed, file.path))
-  sample_size = odds.sample_size(batch.files.size, terms)
-  Draw { batch, sample_size }
+  Draw { batch, sample_size: plan.sample_size, allowance: plan.allowance }
 }
 
 pub fn Draw.sample(self) -> [File] {

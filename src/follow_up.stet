@@ -1,4 +1,4 @@
-// Looks for the folders in which a rejected batch's failures cluster.
+// Looks for the folders in which a batch's failures cluster.
 //
 // A survey of the whole batch finds suspect folders, and says how often files fail elsewhere. Then
 // more files are read in each suspect. Both go on down the draw from where the sample stopped, so
@@ -22,6 +22,10 @@ pub data FollowUp {
   suspects_left_out: Size,  // folders with a failure that `most_folders` left no room for
 }
 
+fn has_no_failure(outcome: Verdict) -> Bool {
+  outcome is :accepted(sampled) and sampled.failures.is_empty()
+}
+
 // Returns none if there's nothing to follow up, or nothing left to read.
 pub fn investigate(
   delivery: io.Folder,
@@ -30,7 +34,11 @@ pub fn investigate(
   outcome: Verdict,
   effort: Effort,
 ) -> FollowUp? {
-  claim if outcome is :accepted or effort.reads_per_folder == 0 { contents.verify never called }
+  claim if outcome is :accepted(sampled) and sampled.failures.is_empty() {
+    contents.verify never called
+  }
+
+  claim if effort.reads_per_folder == 0 { contents.verify never called }
   claim if succeeds { never_ran_out_of_files() }
 
   // Every read is counted, and there are no more than the survey's and each suspect's share.
@@ -53,9 +61,9 @@ pub fn investigate(
   // The false alarms are shared among all of the batch's folders.
   claim before cluster.judge(_, _, folders) { folders == folders_of(draw.batch.files).size }
 
-  if outcome is :accepted or effort.reads_per_folder == 0 { return none }
+  if has_no_failure(outcome) or effort.reads_per_folder == 0 { return none }
   var unread = List<read File>()
-  for file in draw.batch.files[outcome.reads(draw)..] {
+  for file in draw.batch.files[outcome.reads()..] {
     if not stock.faults.has(file.path) { unread.push(file) }
   }
 
@@ -119,9 +127,7 @@ fn read_all(delivery: io.Folder, files: [read File]) -> List<Failure> {
 
 // How many reads have failed in the folder, in the sample and the survey together.
 spec fn failures_in(folder: Str, outcome: Verdict, survey_failures: [Failure]) -> Int {
-  is_sampled = outcome is :failed_sample(_, sampled) and split_path(sampled.path).0 == folder
-  survey_failures.count(failure => split_path(failure.path).0 == folder)
-    + if is_sampled { 1 } else { 0 }
+  (outcome.failed_reads() + survey_failures).count(failure => split_path(failure.path).0 == folder)
 }
 
 // Returns the folders in which a read has failed, with the most failures first.
@@ -136,10 +142,11 @@ fn folders_by_failures(outcome: Verdict, survey_failures: [Failure]) -> List<Tex
   }
 
   var counts = Map<Text, Int>()
-  if outcome is :failed_sample(_, failure) { counts.increment(split_path(failure.path).0) }
-  for done, failure in survey_failures {
+  failures = outcome.failed_reads() + survey_failures
+  for done, failure in failures {
     invariant every folder: Text {
-      (counts.get(folder) else 0) == failures_in(folder, outcome, survey_failures[..done])
+      (counts.get(folder) else 0)
+        == failures[..done].count(earlier => split_path(earlier.path).0 == folder)
     }
 
     invariant every _, count in counts { count > 0 }

@@ -3,7 +3,7 @@ import random
 import system { FakeDisk }
 import ./draw { Seed }
 import ./manifest { Batch }
-import ./odds { Terms }
+import ./odds { Terms, Tolerance }
 import ./percent { Percent, whole }
 
 with Fs, Disk, FileInfo, FileControl = FakeDisk.new()
@@ -29,8 +29,9 @@ fn lay_out(folders: Size, pages_each: Size, state_of: fn(Int, Int) -> State) -> 
 
 data Checked { draw: Draw, outcome: Verdict, found: FollowUp? }
 
-// Delivers the pages as one batch, and checks it. Its sample has 4 or 5 files, if it has over 7.
-fn check_pages(pages: [Page], seed: Seed, effort: Effort) -> Checked {
+// Delivers the pages as one batch, and checks it. With no tolerance, its sample has 4 or 5 files,
+// if it has over 7.
+fn check_pages(pages: [Page], seed: Seed, effort: Effort, tolerance: Tolerance? = none) -> Checked {
   io.make_folders("d")
   for page in pages {
     if page.state == :absent { continue }
@@ -38,7 +39,12 @@ fn check_pages(pages: [Page], seed: Seed, effort: Effort) -> Checked {
   }
 
   files = pages.map(page => File { path: page.path, size: 1, checksum: crc.crc32(0, "x") })
-  terms = Terms { damage: Percent { parts: whole / 2 }, risk: Percent { parts: whole / 25 } }
+  terms = Terms {
+    damage: Percent { parts: whole / 2 },
+    risk: Percent { parts: whole / 25 },
+    tolerance,
+  }
+
   draw = Draw(Batch { name: "b", files }, seed, terms)
   delivery = io.Folder.open_to_read("d")
   stock = Inventory.of(delivery, [draw], none)
@@ -50,17 +56,27 @@ fn tally_of(pages: [Page]) -> Tally {
   Tally { reads: pages.size, failed: pages.count(page => page.state == :damaged) }
 }
 
-// The follow-up as README.md and NOTES.md give it. `drawn` has the pages in the order of the draw.
-fn model(drawn: [Page], sample_size: Size, folders: Size, effort: Effort) -> FollowUp? {
+// The sample's reads as README.md gives them. `drawn` has the pages in the order of the draw.
+fn model_sample(drawn: [Page], draw: Draw) -> List<Page> {
   var sampled = List<Page>()
-  if drawn.all(page => page.state != :absent) {
-    last = try drawn[..sample_size].find_where(page => page.state == :damaged)
-    sampled.extend(drawn[..last + 1])
+  if drawn.any(page => page.state == :absent) { return sampled }
+  for page in drawn[..draw.sample_size] {
+    if sampled.count(it => it.state == :damaged) > draw.allowance { break }
+    if sampled.count(it => it.state == :sound) == draw.sample_size - draw.allowance { break }
+    sampled.push(page)
   }
+
+  sampled
+}
+
+// The follow-up as README.md and NOTES.md give it.
+fn model(drawn: [Page], draw: Draw, folders: Size, effort: Effort) -> FollowUp? {
+  sampled = model_sample(drawn, draw)
+  if not sampled.is_empty() and sampled.all(page => page.state == :sound) { return none }
 
   unread = drawn.filter(page => page.state != :absent and not sampled.has(page))
   if unread.is_empty() or effort.reads_per_folder == 0 { return none }
-  survey = unread.first_items(max(sample_size, effort.reads_per_folder))
+  survey = unread.first_items(max(draw.sample_size, effort.reads_per_folder))
 
   var failed = (sampled + survey).filter(page => page.state == :damaged)
   var follow_up_reads = copy survey, suspects = List<Suspect>(), suspects_left_out = 0
@@ -96,7 +112,7 @@ fn model(drawn: [Page], sample_size: Size, folders: Size, effort: Effort) -> Fol
 type Folders = Int where 1 <= it <= 5
 type Few = Int where 0 <= it <= 12
 
-test "the follow-up agrees with a plain model" (
+test "the verdict and the follow-up agree with a plain model" (
   tenths_damaged: [Few; 5],
   folders: Folders,
   more_pages: Few,
@@ -111,10 +127,21 @@ test "the follow-up agrees with a plain model" (
   })
 
   effort = Effort { reads_per_folder, most_folders }
-  checked = check_pages(pages, seed, effort)
+  lenient = Tolerance { rate: Percent { parts: whole / 4 }, risk: Percent { parts: whole / 10 } }
+  checked = check_pages(pages, seed, effort, if each(false, true) { lenient } else { none })
   by_path = Map.of(pages, page => (page.path, page))
   drawn = checked.draw.batch.files.map(file => by_path[file.path])
-  expect checked.found == model(drawn, checked.draw.sample_size, folders, effort)
+  expect checked.found == model(drawn, checked.draw, folders, effort)
+
+  sampled = model_sample(drawn, checked.draw)
+  expect checked.outcome.reads() == sampled.size
+  expect checked.outcome.failed_reads().map(failure => failure.path)
+    == sampled.filter(page => page.state == :damaged).map(page => page.path)
+
+  // Stopping early gives the verdict that reading the whole sample would.
+  in_whole_sample = tally_of(drawn[..checked.draw.sample_size])
+  expect (checked.outcome is :accepted(_))
+    == (not has_gaps and in_whole_sample.failed <= checked.draw.allowance)
 }
 
 fn follow_up_of(pages: [Page], seed: Seed, effort: Effort) -> FollowUp {

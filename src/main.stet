@@ -11,6 +11,7 @@ import ./manifest
 import ./odds { Risk, Terms }
 import ./percent { Percent }
 import ./report { Totals }
+import ./sampling
 import ./verdict
 import ./workers
 
@@ -68,7 +69,7 @@ fn load_draws(manifest_path: Path, seed: Seed, terms: Terms) -> List<Draw> {
 }
 
 spec fn was_any_rejected() -> Bool {
-  any examine.examine(_, _, _, _) returned examined { examined.verdict is not :accepted }
+  any examine.examine(_, _, _, _) returned examined { examined.verdict is not :accepted(_) }
 }
 
 // Prints each batch as soon as it and those before it are decided, since a run can take hours.
@@ -84,7 +85,7 @@ fn judge_all(delivery: io.Folder, draws: [Draw], stock: Inventory, effort: Effor
     (edit so_far, take finished) => {
       (index, examined) = finished
       io.write_stdout(report.batch(draws[index], examined))
-      so_far.add(draws[index], examined)
+      so_far.add(examined)
     },
   )
 }
@@ -168,6 +169,7 @@ fn main() -> u8 {
   run(options) catch e {
     match e {
       manifest.Invalid(problem) => io.report(could_not_run, "spotcheck: bad manifest: {problem}")
+      sampling.TooClose(problem) => io.report(could_not_run, "spotcheck: {problem}")
       io.Error(problem) => io.report(could_not_run, "spotcheck: {problem}")
     }
   }

@@ -53,7 +53,7 @@ pub fn heading(seed: Seed, terms: Terms) -> Text {
 }
 
 pub fn batch(draw: Draw, examined: Examined) -> Text {
-  claim result.starts_with(if examined.verdict is :accepted { "ACCEPTED " } else { "REJECTED " })
+  claim result.starts_with(if examined.verdict is :accepted(_) { "ACCEPTED " } else { "REJECTED " })
 
   verdict_text(draw, examined.verdict) + (examined.follow_up.map(follow_up_text) else "")
 }
@@ -66,17 +66,17 @@ fn title_of(draw: Draw) -> Text {
 }
 
 fn verdict_text(draw: Draw, outcome: Verdict) -> Text {
-  claim if outcome is :accepted { result.bytes.count_of('\n') == 1 }
+  claim if outcome is :accepted(_) { result.bytes.count_of('\n') == 1 }
 
   title = title_of(draw)
   sample_size = draw.sample_size.with_commas()
   match outcome {
-    :accepted => "ACCEPTED {title}: the sample of {sample_size} passed\n"
+    :accepted(_) => "ACCEPTED {title}: the sample of {sample_size} passed\n"
     :failed_inventory(failures) =>
       "REJECTED {title}: {file_count(failures.size)} failed on name or size\n{by_folder(failures)}"
-    :failed_sample(passed_first, failure) => {
-      position = (passed_first + 1).with_commas()
-      "REJECTED {title}: the sample of {sample_size} failed at read {position}\n  {line(failure)}"
+    :failed_sample(sampled) => {
+      position = sampled.reads.with_commas()
+      "REJECTED {title}: the sample of {sample_size} failed at read {position}\n{in_order(sampled.failures)}"
     }
   }
 }
@@ -114,9 +114,9 @@ pub data Totals {
   follow_up_reads: Int = 0,
 }
 
-pub fn Totals.add(edit self, draw: Draw, examined: Examined) {
-  if examined.verdict is :accepted { @accepted += 1 } else { @rejected += 1 }
-  @sample_reads += examined.verdict.reads(draw)
+pub fn Totals.add(edit self, examined: Examined) {
+  if examined.verdict is :accepted(_) { @accepted += 1 } else { @rejected += 1 }
+  @sample_reads += examined.verdict.reads()
   if examined.follow_up is some(found) { @follow_up_reads += found.reads }
 }
 
@@ -135,6 +135,8 @@ pub fn summary(totals: Totals, stock: Inventory) -> Text {
 
     """
 }
+
+fn in_order(failures: [Failure]) -> Text { failures.map(failure => "  {line(failure)}").join("") }
 
 // Lists the failures under their folders, with a count for each folder.
 fn by_folder(failures: [Failure], indent: Str = "  ") -> Text {

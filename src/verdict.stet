@@ -5,23 +5,32 @@ import ./draw { Draw }
 import ./faults { Failure, never_ran_out_of_files }
 import ./inventory { Inventory }
 
-pub type Verdict =
-  | accepted
-  | failed_inventory(List<Failure>)
-  | failed_sample(passed_first: Size, Failure)
+// How many files were read to reach the verdict, which are the first of the draw, and those of
+// them that failed, in the order read.
+pub data Sampled { reads: Size, failures: List<Failure> }
 
-// How many files were read to reach the verdict. They're the first of the draw.
-pub fn Verdict.reads(self, draw: Draw) -> Int {
+pub type Verdict = accepted(Sampled) | failed_inventory(List<Failure>) | failed_sample(Sampled)
+
+pub fn Verdict.reads(self) -> Size {
   match self {
-    :accepted => draw.sample_size
+    :accepted(sampled) | :failed_sample(sampled) => sampled.reads
     :failed_inventory(_) => 0
-    :failed_sample(passed_first, _) => passed_first + 1
+  }
+}
+
+pub fn Verdict.failed_reads(self) -> [Failure] {
+  match self {
+    :accepted(sampled) | :failed_sample(sampled) => sampled.failures
+    :failed_inventory(_) => []
   }
 }
 
 spec fn is_complete(draw: Draw, stock: Inventory) -> Bool {
   every file in draw.batch.files { not stock.faults.has(file.path) }
 }
+
+spec fn failures_so_far() -> Int { contents.verify.calls.count(call => call.result is not none) }
+spec fn passes_so_far() -> Int { contents.verify.calls.size - failures_so_far() }
 
 pub fn decide(delivery: io.Folder, draw: Draw, stock: Inventory) -> Verdict {
   // It reads the sample's files in order, each once, and no other file in place of one.
@@ -30,12 +39,14 @@ pub fn decide(delivery: io.Folder, draw: Draw, stock: Inventory) -> Verdict {
       and file == draw.batch.files[contents.verify.calls.size]
   }
 
-  claim if succeeds { contents.verify.calls.size == result.reads(draw) }
-  claim if succeeds and result is :accepted { contents.verify.calls.size == draw.sample_size }
+  claim if succeeds { contents.verify.calls.size == result.reads() }
+  claim if succeeds { failures_so_far() == result.failed_reads().size }
 
-  // It reads nothing more once a file has failed.
+  // It reads nothing more once the verdict is settled.
   claim before contents.verify(_, _) {
-    is_complete(draw, stock) and every contents.verify(_, _) returned fault { fault is none }
+    is_complete(draw, stock)
+      and failures_so_far() <= draw.allowance
+      and passes_so_far() < draw.sample_size - draw.allowance
   }
 
   // There's no verdict exactly when a read stops the check, and no file is read after that one.
@@ -43,20 +54,29 @@ pub fn decide(delivery: io.Folder, draw: Draw, stock: Inventory) -> Verdict {
   claim before contents.verify(_, _) { contents.verify never failed }
   claim if succeeds { never_ran_out_of_files() }
 
-  // The batch is accepted exactly when nothing failed.
+  // The batch is accepted exactly when the rest of its sample couldn't exceed the allowance.
   claim if succeeds {
-    (result is :accepted)
-      == (is_complete(draw, stock) and every contents.verify(_, _) returned fault { fault is none })
+    (result is :accepted(_))
+      == (is_complete(draw, stock) and passes_so_far() >= draw.sample_size - draw.allowance)
+  }
+
+  // It's rejected only for a name or a size, or for more failures than the allowance.
+  claim if succeeds {
+    (result is :accepted(_)) == (is_complete(draw, stock) and failures_so_far() <= draw.allowance)
   }
 
   known = stock.failures_among(draw.batch.files)
   if not known.is_empty() { return :failed_inventory(known) }
 
-  for position, file in draw.sample() {
+  var sampled = Sampled { reads: 0, failures: [] }
+  while sampled.reads - sampled.failures.size < draw.sample_size - draw.allowance {
+    file = draw.sample()[sampled.reads]
+    sampled.reads += 1
     if contents.verify(delivery, file) is some(fault) {
-      return :failed_sample(position, Failure { path: file.path, fault })
+      sampled.failures.push(Failure { path: file.path, fault })
+      if sampled.failures.size > draw.allowance { return :failed_sample(sampled) }
     }
   }
 
-  :accepted
+  :accepted(sampled)
 }
