@@ -8,7 +8,7 @@ import ./faults { never_ran_out_of_files }
 import ./follow_up { Effort }
 import ./inventory { Inventory }
 import ./manifest
-import ./odds { Risk, Terms }
+import ./odds { Risk, Terms, Tolerance }
 import ./percent { Percent }
 import ./report { Totals }
 import ./sampling
@@ -17,10 +17,16 @@ import ./workers
 
 // Accepts or rejects each batch of a delivery by reading a random sample of its files.
 data Options {
-  damage: Percent,  // the share of damaged files that you can't tolerate, such as 1%
-  risk: Risk,       // the chance that you'll take of accepting such a batch, such as 5%
+  damage: Percent,       // the share of damaged files that you can't tolerate, such as 1%
+  risk: Risk,            // the chance that you'll take of accepting such a batch, such as 5%
+  tolerate: Percent?,    // the share of damaged files that you accept, such as 0.1%
+  supplier_risk: Risk?,  // the chance that you'll take of rejecting a batch with that, such as 5%
   command: Command,
 }
+  where tolerate is none or supplier_risk is not none, "--supplier-risk is needed with --tolerate",
+    supplier_risk is none or tolerate is not none, "--tolerate is needed with --supplier-risk",
+    if tolerate is some(rate) { rate.parts < damage.parts } else { true },
+    "--tolerate must be below --damage"
 
 type Command =
   | plan(manifest: cli.File)  // print each batch's sample size
@@ -41,7 +47,11 @@ data CheckOptions {
 type Jobs = Int where it >= 1
 
 Options is cli.Cli {
-  damage as "--damage PERCENT", risk as "--risk PERCENT", command as "COMMAND"
+  damage as "--damage PERCENT",
+  risk as "--risk PERCENT",
+  tolerate as "--tolerate PERCENT",
+  supplier_risk as "--supplier-risk PERCENT",
+  command as "COMMAND"
 }
 
 SelectOptions is cli.Cli { seed as "--seed TEXT" }
@@ -53,6 +63,11 @@ CheckOptions is cli.Cli {
 const some_rejected: u8 = 1
 const could_not_run: u8 = 2
 const unlisted_names: u8 = 3
+const failed_files_accepted: u8 = 4
+
+fn Options.tolerance(self) -> Tolerance? {
+  Tolerance { rate: try @tolerate, risk: try @supplier_risk }
+}
 
 fn load_draws(manifest_path: Path, seed: Seed, terms: Terms) -> List<Draw> {
   // Every batch of the manifest is drawn, with this seed and these terms.
@@ -73,7 +88,13 @@ spec fn was_any_rejected() -> Bool {
 }
 
 // Prints each batch as soon as it and those before it are decided, since a run can take hours.
-fn judge_all(delivery: io.Folder, draws: [Draw], stock: Inventory, effort: Effort) -> Totals {
+fn judge_all(
+  delivery: io.Folder,
+  draws: [Draw],
+  stock: Inventory,
+  effort: Effort,
+  terms: Terms,
+) -> Totals {
   claim if succeeds { examine.examine.calls.size == draws.size }
   claim if succeeds { (result.rejected > 0) == was_any_rejected() }
 
@@ -84,7 +105,7 @@ fn judge_all(delivery: io.Folder, draws: [Draw], stock: Inventory, effort: Effor
     index => (index, examine.examine(delivery, draws[index], stock, effort)),
     (edit so_far, take finished) => {
       (index, examined) = finished
-      io.write_stdout(report.batch(draws[index], examined))
+      io.write_stdout(report.batch(draws[index], examined, terms))
       so_far.add(examined)
     },
   )
@@ -122,10 +143,11 @@ fn check(manifest_path: Path, delivery_path: Path, terms: Terms, options: CheckO
   io.write_stdout(report.heading(options.seed, terms))
   stock = Inventory.of(delivery, draws, io.stat(manifest_path))
   effort = Effort { reads_per_folder: options.follow_up, most_folders: options.folders }
-  totals = judge_all(delivery, draws, stock, effort)
+  totals = judge_all(delivery, draws, stock, effort, terms)
 
-  io.write_stdout(report.summary(totals, stock))
+  io.write_stdout(report.summary(totals, stock, terms))
   if totals.rejected > 0 { return some_rejected }
+  if totals.failed_in_accepted > 0 { return failed_files_accepted }
   if stock.has_only_listed_names() { 0 } else { unlisted_names }
 }
 
@@ -139,7 +161,7 @@ fn run(options: Options) -> u8 {
     }
   }
 
-  terms = Terms { damage: options.damage, risk: options.risk }
+  terms = Terms { damage: options.damage, risk: options.risk, tolerance: options.tolerance() }
   match options.command {
     :plan(listing) => io.write_stdout(report.plan(manifest.load(listing.path()), terms))
     :select(listing, chosen) => {

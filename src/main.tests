@@ -570,21 +570,23 @@ test "no name can forge a line, wherever it's printed" with scenarios {
   })
 }
 
-// Each of these batches has two reels of three pages, which hold lines such as "courier 1 3".
-fn deliver_newspapers(titles: [Text]) {
-  var rows = "batch,path,size,crc32\n"
-  for title in titles {
-    for reel in 1..=2 {
-      for page in 1..=3 {
-        path = "{title}/reel{reel}/{page}.tif"
-        scan = "{title} {reel} {page}\n"
-        write_file("d/{path}", scan)
-        rows.add("{title},{path},{scan.size},{Int(crc.crc32(0, scan)).hex(8)}\n")
-      }
+// Adds a batch to the manifest and the delivery. Its pages hold lines such as "courier 1 3".
+fn deliver_newspaper(title: Str, reels: Int, pages_each: Int) {
+  var rows = read_file("m.csv") else "batch,path,size,crc32\n"
+  for reel in 1..=reels {
+    for page in 1..=pages_each {
+      path = "{title}/reel{reel}/{page}.tif"
+      scan = "{title} {reel} {page}\n"
+      write_file("d/{path}", scan)
+      rows.add("{title},{path},{scan.size},{Int(crc.crc32(0, scan)).hex(8)}\n")
     }
   }
 
   write_file("m.csv", rows)
+}
+
+fn deliver_newspapers(titles: [Text]) {
+  for title in titles { deliver_newspaper(title, reels: 2, pages_each: 3) }
 }
 
 test "the risk is for each batch, and isn't shared among them" with scenarios {
@@ -735,5 +737,211 @@ test "select keeps a name that a spreadsheet would run" with scenarios {
     )
     expect run_command("select m.csv --damage 0% --risk 0% --seed 2027")
       == CommandResult { stdout: "batch,path\ncourier,=1+1\ncourier,2.tif\n" }
+  })
+}
+
+fn damage_scan(title: Str, reel: Int, page: Int) {
+  write_file("d/{title}/reel{reel}/{page}.tif", "{title.upper_ascii()} {reel} {page}\n")
+}
+
+const tolerant = "--damage 30% --risk 10% --tolerate 10% --supplier-risk 10%"
+
+test "with a tolerance, plan prints each batch's allowance" with scenarios {
+  with_tool(() => {
+    deliver_newspaper("courier", reels: 1, pages_each: 5)
+    deliver_newspaper("gazette", reels: 2, pages_each: 5)
+    deliver_newspaper("herald", reels: 1, pages_each: 19)
+    deliver_newspaper("mercury", reels: 6, pages_each: 7)
+    expect run_command("plan m.csv {tolerant}") == CommandResult {
+      stdout: """
+        courier: sample 3 of 5 files, allow 0 to fail
+        gazette: sample 8 of 10 files, allow 1 to fail
+        herald: sample 9 of 19 files, allow 1 to fail
+        mercury: sample 14 of 42 files, allow 2 to fail
+        In all: sample 34 of 76 files
+
+        """,
+    }
+  })
+}
+
+test "with a tolerance, select lists the whole sample" with scenarios {
+  with_tool(() => {
+    deliver_newspaper("gazette", reels: 2, pages_each: 5)
+    expect run_command("select m.csv {tolerant} --seed 2027") == CommandResult {
+      stdout: """
+        batch,path
+        gazette,gazette/reel1/1.tif
+        gazette,gazette/reel2/3.tif
+        gazette,gazette/reel1/3.tif
+        gazette,gazette/reel2/1.tif
+        gazette,gazette/reel2/5.tif
+        gazette,gazette/reel1/5.tif
+        gazette,gazette/reel2/4.tif
+        gazette,gazette/reel2/2.tif
+
+        """,
+    }
+  })
+}
+
+test "a failed file in an accepted batch exits with 4, even with an unlisted name" with scenarios {
+  with_tool(() => {
+    deliver_newspaper("courier", reels: 2, pages_each: 5)
+    deliver_newspaper("gazette", reels: 2, pages_each: 5)
+    damage_scan("courier", 1, 3)
+    damage_scan("gazette", 2, 4)
+    write_file("d/courier/reel1/Thumbs.db", "x")
+    expect run_command("check m.csv d {tolerant} --seed 2027 --follow-up 0") == CommandResult {
+      exit_code: 4,
+      stdout: """
+        Seed: 2027
+        A batch with 30% or more of its files damaged is accepted at most 10% of the time.
+        With the right names and sizes, one with 10% or less is rejected at most 10% of the time.
+
+        ACCEPTED courier (10 files): 0 of 7 failed, and the sample of 8 allows 1
+        ACCEPTED gazette (10 files): 1 of 8 failed, and the sample of 8 allows 1
+          gazette/reel2/4.tif: CRC-32 is b3e9e696, not d18f6d36
+        UNLISTED courier/reel1/Thumbs.db
+
+        Batches: 2 accepted, 0 rejected
+        Failed files in accepted batches: 1
+        Unlisted names: 1
+        Files read: 15 for samples, 0 for follow-up
+
+        """,
+    }
+  })
+}
+
+test "failures over the allowance reject a batch, and all of them steer the follow-up"
+    with scenarios {
+  with_tool(() => {
+    deliver_newspaper("herald", reels: 3, pages_each: 10)
+    for (reel, page) in [(1, 4), (2, 4), (2, 5)] { damage_scan("herald", reel, page) }
+    expect run_command("check m.csv d {tolerant} --seed 2027 --follow-up 2 --folders 1")
+      == CommandResult {
+        exit_code: 1,
+        stdout: """
+          Seed: 2027
+          A batch with 30% or more of its files damaged is accepted at most 10% of the time.
+          With the right names and sizes, one with 10% or less is rejected at most 10% of the time.
+
+          REJECTED herald (30 files): 3 of 4 failed, and the sample of 14 allows 2
+            herald/reel1/4.tif: CRC-32 is 3b8a959f, not 41ddc5c7
+            herald/reel2/4.tif: CRC-32 is 293f3a71, not 53686a29
+            herald/reel2/5.tif: CRC-32 is 30240b30, not 4a735b68
+            Follow-up reads, which aren't part of the odds: 0 of 16 failed
+              No clear cluster in herald/reel2/: 0 of 7 failed there, 0 of 9 failed elsewhere
+              Not followed up: 1 more folder with a failure (see --folders)
+
+          Batches: 0 accepted, 1 rejected
+          Failed files in accepted batches: 0
+          Unlisted names: 0
+          Files read: 4 for samples, 16 for follow-up
+
+          """,
+      }
+  })
+}
+
+test "an accepted batch with a failure is followed up, and its verdict stands" with scenarios {
+  with_tool(() => {
+    deliver_newspaper("mercury", reels: 5, pages_each: 8)
+    for page in 1..=8 { damage_scan("mercury", 1, page) }
+    expect run_command("check m.csv d {tolerant} --seed 2027") == CommandResult {
+      exit_code: 4,
+      stdout: """
+        Seed: 2027
+        A batch with 30% or more of its files damaged is accepted at most 10% of the time.
+        With the right names and sizes, one with 10% or less is rejected at most 10% of the time.
+
+        ACCEPTED mercury (40 files): 2 of 17 failed, and the sample of 18 allows 3
+          mercury/reel1/4.tif: CRC-32 is 40111ca1, not 22779701
+          mercury/reel1/8.tif: CRC-32 is eca453ad, not 8ec2d80d
+          Follow-up reads, which aren't part of the odds: 6 of 23 failed
+            CLUSTER in mercury/reel1/: 6 of 6 failed there, 0 of 17 failed elsewhere
+            6 files failed in mercury/reel1/
+              mercury/reel1/1.tif: CRC-32 is 3d66e8e4, not 5f006344
+              mercury/reel1/2.tif: CRC-32 is 164bbb27, not 742d3087
+              mercury/reel1/3.tif: CRC-32 is 0f508a66, not 6d3601c6
+              mercury/reel1/5.tif: CRC-32 is 590a2de0, not 3b6ca640
+              mercury/reel1/6.tif: CRC-32 is 72277e23, not 1041f583
+              mercury/reel1/7.tif: CRC-32 is 6b3c4f62, not 095ac4c2
+
+        Batches: 1 accepted, 0 rejected
+        Failed files in accepted batches: 8
+        Unlisted names: 0
+        Files read: 17 for samples, 23 for follow-up
+
+        """,
+    }
+  })
+}
+
+test "no allowance covers a missing file" with scenarios {
+  with_tool(() => {
+    deliver_newspaper("courier", reels: 2, pages_each: 5)
+    deliver_newspaper("gazette", reels: 2, pages_each: 5)
+    remove_file("d/gazette/reel1/4.tif")
+    expect run_command("check m.csv d {tolerant} --seed 2027") == CommandResult {
+      exit_code: 1,
+      stdout: """
+        Seed: 2027
+        A batch with 30% or more of its files damaged is accepted at most 10% of the time.
+        With the right names and sizes, one with 10% or less is rejected at most 10% of the time.
+
+        ACCEPTED courier (10 files): 0 of 7 failed, and the sample of 8 allows 1
+        REJECTED gazette (10 files): 1 file failed on name or size
+          1 file failed in gazette/reel1/
+            gazette/reel1/4.tif: missing
+          Follow-up reads, which aren't part of the odds: 0 of 9 failed
+
+        Batches: 1 accepted, 1 rejected
+        Failed files in accepted batches: 0
+        Unlisted names: 0
+        Files read: 7 for samples, 9 for follow-up
+
+        """,
+    }
+  })
+}
+
+// The options that come after `--damage 30% --risk 10%`, and what's wrong with them.
+const bad_tolerances: List<(Text, Text)> = [
+  ("--tolerate 30% --supplier-risk 10%", "--tolerate must be below --damage"),
+  ("--tolerate 31% --supplier-risk 10%", "--tolerate must be below --damage"),
+  ("--tolerate 10%", "--supplier-risk is needed"),
+  ("--supplier-risk 10%", "--tolerate is needed"),
+  ("--tolerate 0.1 --supplier-risk 10%", "--tolerate must be from 0% to 100%"),
+  ("--tolerate 10% --supplier-risk 5", "--supplier-risk must be from 0% to 100%"),
+  ("--tolerate 10% --supplier-risk 100%", "--supplier-risk: must be below 100%"),
+]
+
+fn each_command() -> Str {
+  each("plan m.csv", "select m.csv --seed 2027", "check m.csv d --seed 2027")
+}
+
+test "a bad tolerance is refused, and the option at fault is named" with scenarios {
+  with_tool(() => {
+    deliver_newspaper("courier", reels: 1, pages_each: 5)
+    (options, message) = bad_tolerances[each(0..bad_tolerances.size)]
+    refused = run_command("{each_command()} --damage 30% --risk 10% {options}")
+    expect refused is CommandResult { exit_code: 2, stdout: "", .. }
+    expect refused.stderr.contains(message)
+  })
+}
+
+test "rates that are too close print nothing, and name the first batch that they're too close for"
+    with scenarios {
+  with_tool(() => {
+    deliver_newspaper("courier", reels: 1, pages_each: 5)
+    deliver_newspaper("mercury", reels: 6, pages_each: 10)
+    deliver_newspaper("herald", reels: 7, pages_each: 10)
+    expect run_command("{each_command()} --damage 90% --risk 5% --tolerate 85% --supplier-risk 0%")
+      == CommandResult {
+        exit_code: 2,
+        stderr: "spotcheck: the rates are too close: batch mercury would need an allowance over 50\n",
+      }
   })
 }

@@ -9,17 +9,18 @@ import ./follow_up { FollowUp }
 import ./inventory { Inventory }
 import ./manifest { Batch, split_path }
 import ./odds { Terms }
-import ./verdict { Verdict }
+import ./sampling
+import ./verdict { Sampled, Verdict }
 
 pub fn plan(batches: [Batch], terms: Terms) -> Text {
   var text = "", files = 0, sampled = 0
   for batch in batches {
-    size = odds.sample_size(batch.files.size, terms)
-    text.add(
-      "{printable(batch.name)}: sample {size.with_commas()} of {file_count(batch.files.size)}\n"
-    )
+    chosen = sampling.plan_for(batch, terms)
+    share = "{chosen.sample_size.with_commas()} of {file_count(batch.files.size)}"
+    allowance = if terms.tolerance is none { "" } else { ", allow {chosen.allowance} to fail" }
+    text.add("{printable(batch.name)}: sample {share}{allowance}\n")
     files += batch.files.size
-    sampled += size
+    sampled += chosen.sample_size
   }
 
   text + "In all: sample {sampled.with_commas()} of {file_count(files)}\n"
@@ -44,18 +45,23 @@ pub fn selection(draws: [Draw], is_for_terminal: Bool) -> Text {
 
 pub fn heading(seed: Seed, terms: Terms) -> Text {
   share = if terms.damage.parts == 0 { "any" } else { "{terms.damage} or more" }
-  """
+  var text = """
     Seed: {printable(seed)}
     A batch with {share} of its files damaged is accepted at most {terms.risk} of the time.
 
-
     """
+  if terms.tolerance is some(tolerance) {
+    text.add("With the right names and sizes, one with {tolerance.rate} or less")
+    text.add(" is rejected at most {tolerance.risk} of the time.\n")
+  }
+
+  text + "\n"
 }
 
-pub fn batch(draw: Draw, examined: Examined) -> Text {
+pub fn batch(draw: Draw, examined: Examined, terms: Terms) -> Text {
   claim result.starts_with(if examined.verdict is :accepted(_) { "ACCEPTED " } else { "REJECTED " })
 
-  verdict_text(draw, examined.verdict) + (examined.follow_up.map(follow_up_text) else "")
+  verdict_text(draw, examined.verdict, terms) + (examined.follow_up.map(follow_up_text) else "")
 }
 
 fn title_of(draw: Draw) -> Text {
@@ -65,20 +71,34 @@ fn title_of(draw: Draw) -> Text {
   "{printable(draw.batch.name)} ({file_count(draw.batch.files.size)})"
 }
 
-fn verdict_text(draw: Draw, outcome: Verdict) -> Text {
+fn verdict_text(draw: Draw, outcome: Verdict, terms: Terms) -> Text {
+  verdict_line(draw, outcome, terms) + match outcome {
+    :failed_inventory(failures) => by_folder(failures)
+    :accepted(sampled) | :failed_sample(sampled) => in_order(sampled.failures)
+  }
+}
+
+fn verdict_line(draw: Draw, outcome: Verdict, terms: Terms) -> Text {
   claim if outcome is :accepted(_) { result.bytes.count_of('\n') == 1 }
 
   title = title_of(draw)
   sample_size = draw.sample_size.with_commas()
+  has_allowance = terms.tolerance is not none
   match outcome {
-    :accepted(_) => "ACCEPTED {title}: the sample of {sample_size} passed\n"
     :failed_inventory(failures) =>
-      "REJECTED {title}: {file_count(failures.size)} failed on name or size\n{by_folder(failures)}"
-    :failed_sample(sampled) => {
-      position = sampled.reads.with_commas()
-      "REJECTED {title}: the sample of {sample_size} failed at read {position}\n{in_order(sampled.failures)}"
-    }
+      "REJECTED {title}: {file_count(failures.size)} failed on name or size\n"
+    :accepted(sampled) if has_allowance => "ACCEPTED {title}: {against_allowance(draw, sampled)}\n"
+    :failed_sample(sampled) if has_allowance =>
+      "REJECTED {title}: {against_allowance(draw, sampled)}\n"
+    :accepted(_) => "ACCEPTED {title}: the sample of {sample_size} passed\n"
+    :failed_sample(sampled) =>
+      "REJECTED {title}: the sample of {sample_size} failed at read {sampled.reads.with_commas()}\n"
   }
+}
+
+fn against_allowance(draw: Draw, sampled: Sampled) -> Text {
+  so_far = failed_share(Tally { reads: sampled.reads, failed: sampled.failures.size })
+  "{so_far}, and the sample of {draw.sample_size.with_commas()} allows {draw.allowance}"
 }
 
 fn follow_up_text(found: FollowUp) -> Text {
@@ -110,26 +130,40 @@ fn failed_share(tally: Tally) -> Text {
 pub data Totals {
   accepted: Size = 0,
   rejected: Size = 0,
+  failed_in_accepted: Size = 0,
   sample_reads: Int = 0,
   follow_up_reads: Int = 0,
 }
 
 pub fn Totals.add(edit self, examined: Examined) {
-  if examined.verdict is :accepted(_) { @accepted += 1 } else { @rejected += 1 }
+  if examined.verdict is :accepted(sampled) {
+    @accepted += 1
+    @failed_in_accepted += sampled.failures.size + (examined.follow_up?.failures.size else 0)
+  } else {
+    @rejected += 1
+  }
+
   @sample_reads += examined.verdict.reads()
   if examined.follow_up is some(found) { @follow_up_reads += found.reads }
 }
 
-pub fn summary(totals: Totals, stock: Inventory) -> Text {
+pub fn summary(totals: Totals, stock: Inventory, terms: Terms) -> Text {
   var text = ""
   for path in stock.unlisted { text.add("UNLISTED {printable(path)}\n") }
   for folder in stock.unsearched {
     text.add("UNSEARCHED {folder_name(folder.path)}: {describe(folder.fault)}\n")
   }
 
-  text + """
+  text.add("""
 
     Batches: {totals.accepted.with_commas()} accepted, {totals.rejected.with_commas()} rejected
+
+    """)
+  if terms.tolerance is not none {
+    text.add("Failed files in accepted batches: {totals.failed_in_accepted.with_commas()}\n")
+  }
+
+  text + """
     Unlisted names: {stock.unlisted.size.with_commas()}
     Files read: {totals.sample_reads.with_commas()} for samples, {totals.follow_up_reads.with_commas()} for follow-up
 
