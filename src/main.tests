@@ -37,8 +37,8 @@ fn damage(path: Str) { write_file("d/{path}", path.upper_ascii()) }
 // Of 20 files, these terms sample 5.
 const terms = "--damage 50% --risk 2% --seed 1"
 
-fn selected() -> List<Text> {
-  run_command("select m.csv {terms}").stdout
+fn selected(options: Str = "") -> List<Text> {
+  run_command("select m.csv {terms} {options}").stdout
     .lines()[1..]
     .map(row => "{row.cut_last(',').1 else ""}")
 }
@@ -943,5 +943,101 @@ test "rates that are too close print nothing, and name the first batch that they
         exit_code: 2,
         stderr: "spotcheck: the rates are too close: batch mercury would need an allowance over 50\n",
       }
+  })
+}
+
+// With `terms`, these sample 4 of 4 files or 8 of 20, and allow one to fail.
+const allow_one = "--tolerate 25% --supplier-risk 70%"
+
+test "a file that can't be read uses up the allowance, and isn't replaced" with scenarios {
+  with_tool(() => {
+    deliver(pages("a", 2, 10))
+    sample = selected(allow_one)
+    main_host().run_function(() => file_details.chmod(system.any_path("d/{sample[1]}"), 0))
+    unreadable = "and the sample of 8 allows 1\n  {sample[1]}: can't be read: access is denied\n"
+    accepted = run_check(allow_one)
+    expect accepted.exit_code == 4
+    expect accepted.stdout.contains("ACCEPTED a (20 files): 1 of 8 failed, {unreadable}")
+
+    damage(sample[7])
+    rejected = run_check(allow_one)
+    expect rejected.exit_code == 1
+    expect rejected.stdout.contains(
+      "REJECTED a (20 files): 2 of 8 failed, {unreadable}  {sample[7]}: CRC-32"
+    )
+  })
+}
+
+test "with a tolerance and no failed file, the exit codes are as without it" with scenarios {
+  with_tool(() => {
+    deliver(pages("a", 2, 10))
+    damage(selected(allow_one)[7])  // The verdict is settled before this is read.
+    checked = run_check(allow_one)
+    expect checked.exit_code == 0
+    expect checked.stdout.ends_with("""
+      Failed files in accepted batches: 0
+      Unlisted names: 0
+      Files read: 7 for samples, 0 for follow-up
+
+      """)
+
+    write_file("d/extra", "")
+    expect run_check(allow_one).exit_code == 3
+  })
+}
+
+// Batches a and c are accepted with one failure each, and b is rejected. Only a has files left for
+// its follow-up, which finds one more.
+fn deliver_with_some_damage() {
+  deliver(pages("a", 2, 10) + pages("b", 1, 4) + pages("c", 1, 4))
+  sample = selected(allow_one)
+  for position in [0, 8, 9, 12] { damage(sample[position]) }
+  damage(pages("a", 2, 10).filter(path => not sample.has(path))[0])
+}
+
+test "failed files are counted over the accepted batches alone, and a rejection exits with 1"
+    with scenarios {
+  with_tool(() => {
+    deliver_with_some_damage()
+    in_turn = run_check("{allow_one} --jobs 1")
+    expect in_turn.exit_code == 1 and in_turn.stdout.contains("""
+      Batches: 2 accepted, 1 rejected
+      Failed files in accepted batches: 3
+
+      """)
+    simulate(only: [], () => { expect run_check(allow_one) == in_turn })
+  })
+}
+
+test "no allowance covers too many open files, in a sample or an accepted batch's follow-up"
+    with scenarios {
+  with_tool_short_of_files(() => {
+    deliver_with_some_damage()
+    command = "check m.csv d {terms} {allow_one} {each("", "--jobs 1")}"
+    usual = run_command(command)
+    var to_pass = 0
+    while stops_at_refusal(command, usual, to_pass) { to_pass += 1 }
+    expect to_pass > 0
+  })
+}
+
+test "no name can forge a line under an accepted batch, or when the rates are too close"
+    with scenarios {
+  with_tool(() => {
+    var rows = "batch,path,size,crc32\n"
+    for page in 0..60 {
+      rows.add("\"a{forgery}\",\"{page}{forgery}\",1,8cdc1683\n")
+      write_file("d/{page}{forgery}", if page == 0 { "y" } else { "x" })
+    }
+
+    write_file("m.csv", rows)
+    command = "check m.csv d --risk 0% --supplier-risk 0% --seed 1"
+    expect run_command("{command} --damage 3% --tolerate 2%").stdout.contains("""
+      ACCEPTED a{shown} (60 files): 1 of 60 failed, and the sample of 60 allows 1
+        0{shown}: CRC-32 is fbdb2615, not 8cdc1683
+
+      """)
+    expect run_command("{command} --damage 90% --tolerate 85%").stderr
+      .contains(`batch "a\x0d\x0aACCEPTED\x1b[A\xe2\x80\xae" would need`)
   })
 }
