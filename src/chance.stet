@@ -3,8 +3,10 @@
 // It's worked out as the sample grows by a file at a time, since each chance follows from the one
 // before in a few multiplications.
 import big { Integer }
-import ./odds { draws }
+import ./odds { draws, draws_are_positive }
 import ./percent { Percent, whole }
+
+part proofs/chance
 
 // The number of ways to choose `count` of `places` places.
 spec fn choices(places: Int, count: Int) -> Int {
@@ -30,9 +32,44 @@ pub spec fn passing(files: Int, damaged: Int, sample: Int, allowance: Int) -> In
     + failing_exactly(files, damaged, sample, allowance)
 }
 
+// True if the samples that pass are at most `risk` of all samples.
+pub spec fn seldom_passes(
+  files: Int,
+  damaged: Int,
+  sample: Int,
+  allowance: Int,
+  risk: Percent,
+) -> Bool {
+  passing(files, damaged, sample, allowance) * whole <= risk.parts * draws(files, sample)
+}
+
+// True if the samples that don't pass are at most `risk` of all samples.
+pub spec fn seldom_fails(
+  files: Int,
+  damaged: Int,
+  sample: Int,
+  allowance: Int,
+  risk: Percent,
+) -> Bool {
+  (draws(files, sample) - passing(files, damaged, sample, allowance)) * whole
+    <= risk.parts * draws(files, sample)
+}
+
 // These are in proportion to the numbers of all samples, of those that pass, and of those that
 // pass with none of their allowance to spare.
 data Shares { all: Integer, passing: Integer, at_limit: Integer }
+
+// True if a/b is c/d.
+spec fn same_ratio(a: Int, b: Int, c: Int, d: Int) -> Bool { a * d == c * b }
+
+spec fn Shares.stand_for(self, files: Int, damaged: Int, sample: Int, allowance: Int) -> Bool {
+  all = draws(files, sample)
+  passed = passing(files, damaged, sample, allowance)
+  at_limit = failing_exactly(files, damaged, sample, allowance)
+  @all.value() > 0
+    and same_ratio(@passing.value(), @all.value(), passed, all)
+    and same_ratio(@at_limit.value(), @all.value(), at_limit, all)
+}
 
 pub type Chance {
   pub readonly files: Size,
@@ -41,6 +78,8 @@ pub type Chance {
   pub readonly allowance: Size,
   shares: Shares,
 }
+  claim @damaged <= @files and @allowance <= @sample <= @files
+  claim @shares.stand_for(@files, @damaged, @sample, @allowance)
 
 // Starts from the empty sample, which always passes.
 pub fn Chance.new(files: Size, damaged: Size) -> Chance {
@@ -54,6 +93,8 @@ pub fn Chance.new(files: Size, damaged: Size) -> Chance {
 // Returns the chance for a sample of one more file, which may also allow one more to fail.
 pub fn Chance.next(self, allows_more: Bool) -> Chance {
   require @sample < @files
+  claim result.files == @files and result.damaged == @damaged and result.sample == @sample + 1
+  claim result.allowance == @allowance + if allows_more { 1 } else { 0 }
 
   // What a sample that's at its limit leaves in the batch.
   left = @files - @sample
@@ -77,6 +118,7 @@ pub fn Chance.next(self, allows_more: Bool) -> Chance {
     at_limit,
   }
 
+  proof shares_after_a_draw(self, allows_more, shares)
   Chance {
     files: @files,
     damaged: @damaged,
@@ -89,6 +131,12 @@ pub fn Chance.next(self, allows_more: Bool) -> Chance {
 // Cancels what the shares have in common with a factor of `all`. Without this they'd grow with
 // every file, and a large sample would take time in proportion to its square.
 fn Shares.canceled(self, factor: Int) -> Shares {
+  claim every files: Int, damaged: Int, sample: Int, allowance: Int {
+    if @stand_for(files, damaged, sample, allowance) {
+      result.stand_for(files, damaged, sample, allowance)
+    }
+  }
+
   common =
     @passing.magnitude.gcd(@at_limit.magnitude.gcd(Integer.from_int(factor).magnitude)).to_integer()
   Shares {
@@ -99,15 +147,25 @@ fn Shares.canceled(self, factor: Int) -> Shares {
 }
 
 fn exact_quotient(number: Integer, divisor: Integer) -> Integer {
+  claim divisor.value() != 0 and result.value() * divisor.value() == number.value()
+
   division = number.div_rem_truncated(divisor) else panic("a common factor isn't 0")
   if not division.remainder.is_zero() { panic("a common factor leaves no remainder") }
   take division.quotient
 }
 
 pub fn Chance.passes_at_most(self, risk: Percent) -> Bool {
+  claim result == seldom_passes(@files, @damaged, @sample, @allowance, risk) by {
+    shares_compare_alike(self, risk.parts)
+  }
+
   @shares.passing.mul_int(whole).compare(@shares.all.mul_int(risk.parts)) <= 0
 }
 
 pub fn Chance.fails_at_most(self, risk: Percent) -> Bool {
+  claim result == seldom_fails(@files, @damaged, @sample, @allowance, risk) by {
+    shares_compare_alike(self, whole - risk.parts)
+  }
+
   @shares.passing.mul_int(whole).compare(@shares.all.mul_int(whole - risk.parts)) >= 0
 }

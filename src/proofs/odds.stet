@@ -1,6 +1,6 @@
 part of odds
 
-proof fn draws_are_positive(files: Int, count: Int) {
+pub proof fn draws_are_positive(files: Int, count: Int) {
   require count <= files
   claim draws(files, count) > 0
 }
