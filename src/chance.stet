@@ -3,10 +3,10 @@
 // It's worked out as the sample grows by a file at a time, since each chance follows from the one
 // before in a few multiplications.
 import big { Integer }
-import ./odds { draws, draws_are_positive }
+import ./odds { draws, draws_are_positive, draws_split }
 import ./percent { Percent, whole }
 
-part proofs/chance
+part proofs/chance, proofs/trends
 
 // The number of ways to choose `count` of `places` places.
 spec fn choices(places: Int, count: Int) -> Int {

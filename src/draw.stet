@@ -50,6 +50,16 @@ pub fn Draw.new(take batch: Batch, seed: Seed, terms: Terms) -> Draw uses nothin
       and result.allowance == 0
   }
 
+  claim if succeeds and terms.tolerance is some(tolerance) {
+    sampling.is_best_plan(
+      old batch.files.size,
+      result.sample_size,
+      result.allowance,
+      terms,
+      tolerance,
+    )
+  }
+
   plan = sampling.plan_for(batch, terms)
   batch.files.sort_by(file => lot(seed, file.path))
   Draw { batch, sample_size: plan.sample_size, allowance: plan.allowance }

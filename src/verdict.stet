@@ -29,7 +29,10 @@ spec fn is_complete(draw: Draw, stock: Inventory) -> Bool {
   every file in draw.batch.files { not stock.faults.has(file.path) }
 }
 
-spec fn failures_so_far() -> Int { contents.verify.calls.count(call => call.result is not none) }
+spec fn failures_so_far() -> Int {
+  contents.verify.calls.count(call => call.result is some(some(_)))
+}
+
 spec fn passes_so_far() -> Int { contents.verify.calls.size - failures_so_far() }
 
 pub fn decide(delivery: io.Folder, draw: Draw, stock: Inventory) -> Verdict {
@@ -70,6 +73,9 @@ pub fn decide(delivery: io.Folder, draw: Draw, stock: Inventory) -> Verdict {
 
   var sampled = Sampled { reads: 0, failures: [] }
   while sampled.reads - sampled.failures.size < draw.sample_size - draw.allowance {
+    invariant contents.verify.calls.size == sampled.reads
+    invariant failures_so_far() == sampled.failures.size <= draw.allowance
+
     file = draw.sample()[sampled.reads]
     sampled.reads += 1
     if contents.verify(delivery, file) is some(fault) {
