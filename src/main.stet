@@ -87,6 +87,13 @@ spec fn was_any_rejected() -> Bool {
   any examine.examine(_, _, _, _) returned examined { examined.verdict is not :accepted(_) }
 }
 
+spec fn was_any_accepted_with_failures() -> Bool {
+  any examine.examine(_, _, _, _) returned examined {
+    examined.verdict is :accepted(sampled)
+      and sampled.failures.size + (examined.follow_up?.failures.size else 0) > 0
+  }
+}
+
 // Prints each batch as soon as it and those before it are decided, since a run can take hours.
 fn judge_all(
   delivery: io.Folder,
@@ -97,6 +104,9 @@ fn judge_all(
 ) -> Totals {
   claim if succeeds { examine.examine.calls.size == draws.size }
   claim if succeeds { (result.rejected > 0) == was_any_rejected() }
+  claim if succeeds {
+    (result.failed_in_accepted > 0) == was_any_accepted_with_failures()
+  }
 
   cores.fold(
     List.filled_by(draws.size, index => index),
@@ -126,6 +136,9 @@ fn check(manifest_path: Path, delivery_path: Path, terms: Terms, options: CheckO
 
   // The exit code is 1 exactly when a batch was rejected.
   claim if succeeds { (result == 1) == was_any_rejected() }
+
+  // Otherwise it's 4 exactly when a file that was read has failed.
+  claim if succeeds and result != 1 { (result == 4) == was_any_accepted_with_failures() }
 
   // It reaches as many verdicts as there are batches.
   claim if succeeds {
@@ -159,6 +172,10 @@ fn run(options: Options) -> u8 {
       :select(_, chosen) => seed == chosen.seed
       :check(_, _, chosen) => seed == chosen.seed
     }
+  }
+
+  claim before load_draws(_, _, terms) {
+    terms.tolerance?.rate == options.tolerate and terms.tolerance?.risk == options.supplier_risk
   }
 
   terms = Terms { damage: options.damage, risk: options.risk, tolerance: options.tolerance() }
