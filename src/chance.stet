@@ -3,7 +3,7 @@
 // It's worked out as the sample grows by a file at a time, since each chance follows from the one
 // before in a few multiplications.
 import big { Integer }
-import ./odds { draws, draws_are_positive, draws_split }
+import ./odds { draws, draws_are_positive }
 import ./percent { Percent, whole }
 
 part proofs/chance, proofs/trends

@@ -122,9 +122,14 @@ fn tolerant_plan(files: Size, terms: Terms, tolerance: Tolerance) -> Plan? {
     invariant bad.files == files and bad.damaged == intolerable_count(files, terms.damage)
     invariant terms.risk.parts == 0
       or (bad.sample == good.sample and bad.allowance == good.allowance)
-    invariant good.allowance <= most_allowed
+
+    // The allowance is the least that's fair to the supplier,
     invariant is_fair(files, good.damaged, good.sample, good.allowance, tolerance)
+
+    // but it's too risky for us,
     invariant not seldom_passes(files, bad.damaged, good.sample, good.allowance, terms.risk)
+
+    // and no smaller sample would do.
     invariant none_is_smaller(files, good.sample, terms, tolerance)
 
     proof search_goes_on(

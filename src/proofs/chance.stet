@@ -128,7 +128,6 @@ proof fn shares_after_a_draw(from: Chance, allows_more: Bool, to: Shares) {
   spec next_at_limit = failing_exactly(from.files, from.damaged, from.sample + 1, allowance)
   spec total = from.shares.all.value()
   spec scale = left * kind_drawn
-  draws_one_more(from.files, from.sample)
   passing_after_a_draw(from.files, from.damaged, from.sample, from.allowance)
   exactly_after_a_damaged_file(from.files, from.damaged, from.sample, from.allowance)
   exactly_after_a_sound_file(from.files, from.damaged, from.sample, from.allowance)
@@ -146,6 +145,8 @@ proof fn shares_after_a_draw(from: Chance, allows_more: Bool, to: Shares) {
   ratios_cancel(kept, to.all.value(), passed * left, all * left, kind_drawn)
   ratios_scale(from.shares.at_limit.value(), total, at_limit, all, damaged_left * kind_drawn, scale)
   ratios_cancel(lost, to.all.value(), at_limit * damaged_left, all * left, kind_drawn)
+
+  // The samples that still pass are those kept, less those lost, and any that a higher limit adds.
   ratios_add(kept, lost, to.all.value(), passed * left, at_limit * damaged_left, all * left)
   ratios_add(
     kept - lost,

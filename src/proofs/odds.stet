@@ -5,7 +5,7 @@ pub proof fn draws_are_positive(files: Int, count: Int) {
   claim draws(files, count) > 0
 }
 
-pub proof fn draws_split(files: Int, first: Int, second: Int) {
+proof fn draws_split(files: Int, first: Int, second: Int) {
   require first >= 0, second >= 0
   claim draws(files, first + second) == draws(files, first) * draws(files - first, second)
 

@@ -42,7 +42,6 @@ proof fn lower_is_unfair(
   } by {
     chance.larger_fails_more(files, good, sample, larger, allowance - 1, tolerance.risk)
     chance.more_allowance_passes_more(files, good, larger, lower, allowance - 1)
-    prove not seldom_fails(files, good, larger, lower, tolerance.risk)
   }
 }
 
@@ -68,7 +67,6 @@ proof fn search_goes_on(
   }
 
   chance.when_it_can_pass(files, bad, sample, allowance)
-  prove sample < files
   chance.after_one_more_file(files, good, sample, allowance, tolerance.risk)
   chance.after_one_more_file(files, good, sample, allowance - 1, tolerance.risk)
   lower_is_unfair(files, good, sample, allowance, terms, tolerance)
@@ -78,7 +76,6 @@ proof fn search_goes_on(
     }
   } by {
     chance.more_allowance_passes_more(files, bad, sample, allowance, higher)
-    prove not seldom_passes(files, bad, sample, higher, terms.risk)
   }
 }
 
@@ -106,7 +103,6 @@ proof fn search_may_end(
 
   lower_is_unfair(files, good, sample, allowance, terms, tolerance)
   chance.when_it_can_pass(files, bad, sample, allowance)
-  odds.draws_are_positive(files, sample)
   if allowance >= sample {
     chance.every_sample_is_counted(files, bad, sample, allowance)
   }

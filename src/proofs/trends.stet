@@ -26,7 +26,6 @@ pub proof fn every_sample_is_counted(files: Int, damaged: Int, sample: Int, allo
   if sample > 0 {
     every_sample_is_counted(files, damaged, sample - 1, allowance)
     passing_after_a_draw(files, damaged, sample - 1, allowance)
-    draws_one_more(files, sample - 1)
   } else if allowance > 0 {
     every_sample_is_counted(files, damaged, sample, allowance - 1)
   }
@@ -45,17 +44,7 @@ proof fn when_exactly_can_fail(files: Int, damaged: Int, sample: Int, failed: In
     == (0 <= failed <= sample and failed <= damaged and sample - failed <= files - damaged)
 
   if 0 <= failed <= sample { choices_are_positive(sample, failed) }
-  if failed > damaged {
-    too_many_to_draw(damaged, failed)
-  } else {
-    draws_are_positive(damaged, failed)
-  }
-
-  if sample - failed > files - damaged {
-    too_many_to_draw(files - damaged, sample - failed)
-  } else {
-    draws_are_positive(files - damaged, sample - failed)
-  }
+  if failed <= damaged { draws_are_positive(damaged, failed) }
 }
 
 // A sample can pass exactly when there are enough sound files for it.
@@ -89,14 +78,10 @@ pub proof fn after_one_more_file(
   }
 
   spec scaled = passing(files, damaged, sample, allowance) * (files - sample)
-  draws_one_more(files, sample)
-  passing_after_a_draw(files, damaged, sample, allowance)
   passing_after_a_draw(files, damaged, sample, allowance + 1)
   when_exactly_can_fail(files, damaged, sample, allowance)
-  when_exactly_can_fail(files, damaged, sample, allowance + 1)
   prove passing(files, damaged, sample + 1, allowance) <= scaled
   prove passing(files, damaged, sample + 1, allowance + 1) >= scaled
-  prove allowance < damaged or passing(files, damaged, sample + 1, allowance) == scaled
   draws_are_positive(files, sample)
   same_side(
     scaled,
@@ -128,11 +113,6 @@ pub proof fn larger_fails_more(
 proof fn draws_from_one_more(files: Int, count: Int) {
   require files >= 0, count >= 0
   claim draws(files + 1, count) == draws(files, count) + count * draws(files, count - 1)
-
-  if count > 0 {
-    draws_split(files + 1, 1, count - 1)
-    draws_one_more(files, count - 1)
-  }
 }
 
 // The samples that hold one given sound file, and exactly `failed` damaged files.
@@ -152,7 +132,6 @@ proof fn exactly_with_more_damage(files: Int, damaged: Int, sample: Int, failed:
 
   choices_one_more(sample, failed)
   draws_from_one_more(damaged, failed)
-  if failed <= sample { draws_from_one_more(files - damaged - 1, sample - failed) }
 }
 
 // Damaging one more file loses just the samples that hold it and were at their limit.
