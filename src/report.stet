@@ -16,11 +16,14 @@ pub fn plan(batches: [Batch], terms: Terms) -> Text {
   var text = "", files = 0, sampled = 0
   for batch in batches {
     chosen = sampling.plan_for(batch, terms)
-    share = "{chosen.sample_size.with_commas()} of {file_count(batch.files.size)}"
-    allowance = if terms.tolerance is none { "" } else { ", allow {chosen.allowance} to fail" }
-    text.add("{printable(batch.name)}: sample {share}{allowance}\n")
+    size = chosen.sample_size
+    text.add(
+      "{printable(batch.name)}: sample {size.with_commas()} of {file_count(batch.files.size)}"
+    )
+    if terms.tolerance is not none { text.add(", allow {chosen.allowance} to fail") }
+    text.push('\n')
     files += batch.files.size
-    sampled += chosen.sample_size
+    sampled += size
   }
 
   text + "In all: sample {sampled.with_commas()} of {file_count(files)}\n"
@@ -72,6 +75,10 @@ fn title_of(draw: Draw) -> Text {
 }
 
 fn verdict_text(draw: Draw, outcome: Verdict, terms: Terms) -> Text {
+  claim if outcome is :accepted(sampled) and sampled.failures.is_empty() {
+    result.bytes.count_of('\n') == 1
+  }
+
   verdict_line(draw, outcome, terms) + match outcome {
     :failed_inventory(failures) => by_folder(failures)
     :accepted(sampled) | :failed_sample(sampled) => in_order(sampled.failures)
