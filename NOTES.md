@@ -26,8 +26,10 @@ None.
 - Without `--tolerate`, one failure rejects a batch, even one with less damage than the intolerable
   rate. Each risk is for each batch, and not for the delivery.
 - `--tolerate` and `--supplier-risk` are given both or neither. The tolerated rate is below
-  `--damage`, so it can't go with `--damage 0%`. It's rounded down to whole files, which may be none.
-- A chance that equals its risk meets it. Only one allowance meets both risks at the smallest sample.
+  `--damage`, so it can't go with `--damage 0%`. It's rounded down to whole files, which may be
+  none.
+- A chance that equals its risk meets it. Only one allowance meets both risks at the smallest
+  sample.
 - If a batch would need an allowance over 50, every command prints nothing and exits with 2. It
   names the first such batch in the manifest, even if that batch has a missing file.
 - With `--tolerate`, a verdict gives its failures, reads and allowance even if the allowance is 0.
@@ -65,5 +67,6 @@ None.
   failures, the one whose failure was read first goes first.
 - `plan` and `check` show a control character in a name, or a byte that isn't UTF-8, as U+FFFD.
   So does `select` on a terminal. To a pipe or a file it gives each name exactly, even one such as
-  `=1+1`, which a spreadsheet would run.
+  `=1+1`, which a spreadsheet would run. On standard error, a name that isn't one plain word is
+  quoted, with escapes such as `\x0a`, and a very long one is cut short.
 - Reading a file may update its access time, as the disk's mount options say.

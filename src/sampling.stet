@@ -103,8 +103,8 @@ fn tolerated_count(files: Size, rate: Percent) -> Size {
 
 // Returns the smallest sample that meets both risks, or none if it would have to allow too many.
 //
-// A larger sample is safer for us and riskier for the supplier, and so is a lower allowance. So
-// the samples that work aren't one range that could be halved, and each size is tried in turn.
+// A size that works can be followed by one that's too risky for the supplier, or for us if it
+// allows one more. So a search by halves could miss the smallest, and each size is tried in turn.
 fn tolerant_plan(files: Size, terms: Terms, tolerance: Tolerance) -> Plan? {
   require files >= 1, tolerance.rate.parts < terms.damage.parts
   claim match result {
