@@ -132,6 +132,9 @@ fn tolerant_plan(files: Size, terms: Terms, tolerance: Tolerance) -> Plan? {
     // and no smaller sample would do.
     invariant none_is_smaller(files, good.sample, terms, tolerance)
 
+    // It takes at most a step for each file.
+    decreases files - good.sample
+
     proof search_goes_on(
       files, good.damaged, bad.damaged, good.sample, good.allowance, terms, tolerance,
     )
