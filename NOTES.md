@@ -1,7 +1,11 @@
 # Notes
 
 ## Open questions about the spec
-None.
+- Should `--resend` save a list inside the delivery? It was asked to save wherever we choose, but
+  that would break rule 7. So for now such a FILE is refused.
+- Should `--resend` refuse to replace the manifest that's being checked? It was asked to replace any
+  file that's there, and `check again.csv back --resend again.csv` suits a second round. So for now
+  it replaces a manifest that's outside the delivery, even the supplier's own.
 
 ## Rules that must always hold
 1. A batch with the damage rate that we can't tolerate, or worse, is accepted no more often than the
@@ -21,6 +25,10 @@ None.
 10. With `--tolerate`, a batch with the right names and sizes, and the tolerated damage or less, is
     rejected no more often than the supplier's risk. No smaller sample meets both risks.
 11. A check that accepts every batch never exits with 0 or 3 if a file that it read failed.
+12. A saved list has exactly the files that the report names as failed, each once.
+13. A check that saves its list gives the same report and exit code as without `--resend`.
+14. Without `--resend`, no file is written. With it, a check that stops for any reason but the list
+    itself leaves FILE as it was.
 
 ## Other rules that a user would notice
 - Without `--tolerate`, one failure rejects a batch, even one with less damage than the intolerable
@@ -70,3 +78,13 @@ None.
   `=1+1`, which a spreadsheet would run. On standard error, a name that isn't one plain word is
   quoted, with escapes such as `\x0a`, and a very long one is cut short.
 - Reading a file may update its access time, as the disk's mount options say.
+- The list that `--resend` saves has the batches in the report's order, and each one's files in the
+  byte order of their paths. Names are exact, and are quoted as `select` gives them to a file. If
+  nothing failed it has only its first line, and so is refused as a manifest.
+- A FILE that's in the delivery, or leads there by a link, is refused before any of the report, with
+  exit code 2. So is one whose folder is missing or can't be written, and a folder, a pipe or a
+  device other than /dev/null. The message names FILE.
+- The list is saved whole, after the last line of the report. If that fails, as on a full disk, the
+  report stands, and `check` names FILE and exits with 2.
+- If FILE is a symbolic link, the file that it leads to is replaced or created. A replaced file
+  keeps its permissions, and one that you may not write isn't replaced.
