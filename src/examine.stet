@@ -1,12 +1,22 @@
 // Takes one batch from its draw to its result.
 import io
 import ./draw { Draw }
-import ./faults { never_ran_out_of_files }
+import ./faults { Failure, never_ran_out_of_files }
 import ./follow_up { Effort, FollowUp }
 import ./inventory { Inventory }
 import ./verdict { Verdict }
 
 pub data Examined { verdict: Verdict, follow_up: FollowUp? }
+
+// Returns every file that failed: on name or size, in the sample or in the follow-up.
+pub fn Examined.failures(self) -> List<Failure> {
+  in_verdict = match @verdict {
+    :failed_inventory(failures) => failures
+    :accepted(sampled) | :failed_sample(sampled) => sampled.failures
+  }
+
+  if @follow_up is some(found) { in_verdict + found.failures } else { in_verdict }
+}
 
 pub fn examine(delivery: io.Folder, draw: Draw, stock: Inventory, effort: Effort) -> Examined {
   // The verdict is reached once, before any follow-up read, and is passed on as it was.

@@ -9,6 +9,7 @@ import ./follow_up { FollowUp }
 import ./inventory { Inventory }
 import ./manifest { Batch, split_path }
 import ./odds { Terms }
+import ./resend
 import ./sampling
 import ./verdict { Sampled, Verdict }
 
@@ -31,7 +32,7 @@ pub fn plan(batches: [Batch], terms: Terms) -> Text {
 
 // A program needs the exact names, but a terminal would obey their control characters.
 pub fn selection(draws: [Draw], is_for_terminal: Bool) -> Text {
-  var rows = csv.Writer.for_programs(',', line_ending: :lf)
+  var rows = list_writer()
   rows.write_row(["batch", "path"])
   for draw in draws {
     for file in draw.sample() {
@@ -45,6 +46,27 @@ pub fn selection(draws: [Draw], is_for_terminal: Bool) -> Text {
 
   rows.take_text()
 }
+
+pub const resend_header = "batch,path,size,crc32,problem\n"
+
+// One batch's part of the list that --resend saves, which is itself a manifest.
+pub fn resend_rows(listed: Batch, examined: Examined) -> Text {
+  var rows = list_writer()
+  for row in resend.rows(listed, examined) {
+    file = row.file
+    rows.write_row([
+      listed.name,
+      file.path,
+      "{file.size}",
+      file.checksum.hex(8),
+      describe(row.fault),
+    ])
+  }
+
+  rows.take_text()
+}
+
+fn list_writer() -> csv.Writer { csv.Writer.for_programs(',', line_ending: :lf) }
 
 pub fn heading(seed: Seed, terms: Terms) -> Text {
   share = if terms.damage.parts == 0 { "any" } else { "{terms.damage} or more" }
