@@ -1,4 +1,6 @@
 // The list of files to ask the supplier for again.
+import file_details
+import io
 import ./examine { Examined }
 import ./faults { Fault }
 import ./manifest { Batch, File }
@@ -14,4 +16,44 @@ pub fn rows(batch: Batch, examined: Examined) -> List<Row> {
     batch.files.filter_map(file => faults.get(file.path).map(fault => Row { file, fault }))
   failed.sort_by(row => row.file.path[..])
   failed
+}
+
+pub type Unsaved = in_delivery(file: Text) | refused(io.Error)
+
+pub Unsaved is Shown {
+  fn text(self) -> LogLine {
+    match self {
+      :in_delivery(file) => "{file} is in the delivery, which a check never changes"
+      :refused(error) => "{error}"
+    }
+  }
+}
+
+// Replaces the file whole, or else leaves it as it was.
+pub fn save(file: Path, delivery: Path, list: Str) {
+  replace_file(file, delivery, add => add(list))
+}
+
+type Abandoned {}
+
+// Begins a save and abandons it, so that a FILE that won't do is refused before hours of reading.
+// Keeping that save open instead would leave its hidden file behind after a Ctrl-C.
+pub fn rehearse(file: Path, delivery: Path) {
+  replace_file(file, delivery, _ => fail Abandoned {}) catch Abandoned(_) {}
+}
+
+fn replace_file<E>(
+  file: Path,
+  delivery: Path,
+  fill: fn(fn([u8]) fails io.Error) fails E | io.Error,
+) {
+  {
+    // A save follows a link to a file that doesn't exist yet, and `is_within` alone doesn't.
+    target = file_details.resolve_link(file)
+    if io.is_within(target, delivery) { fail Unsaved.in_delivery(file.display()) }
+    io.save_with(file, fill)
+  } catch io.Error(error) {
+    // The error itself may name a link's target in place of the file.
+    fail Unsaved.refused(io.error(file, error.reason))
+  }
 }
