@@ -11,6 +11,7 @@ import ./manifest
 import ./odds { Risk, Terms, Tolerance }
 import ./percent { Percent }
 import ./report { Totals }
+import ./resend
 import ./sampling
 import ./verdict
 import ./workers
@@ -42,6 +43,7 @@ data CheckOptions {
   follow_up: Size = 30,  // read N more files in each suspect folder, or 0 for no follow-up
   folders: Size = 10,    // follow up at most N folders of a batch
   jobs: Jobs?,           // read at most N files at once (default: one for each core)
+  resend: cli.File?,     // save the files that failed as a manifest, outside the delivery
 }
 
 type Jobs = Int where it >= 1
@@ -57,7 +59,11 @@ Options is cli.Cli {
 SelectOptions is cli.Cli { seed as "--seed TEXT" }
 
 CheckOptions is cli.Cli {
-  seed as "--seed TEXT", follow_up as "--follow-up N", folders as "--folders N", jobs as "--jobs N"
+  seed as "--seed TEXT",
+  follow_up as "--follow-up N",
+  folders as "--folders N",
+  jobs as "--jobs N",
+  resend as "--resend FILE"
 }
 
 const some_rejected: u8 = 1
@@ -94,6 +100,9 @@ spec fn was_any_accepted_with_failures() -> Bool {
   }
 }
 
+// `list` is the text of the list of files to send again, if one was asked for.
+data Judged { totals: Totals, list: Text }
+
 // Prints each batch as soon as it and those before it are decided, since a run can take hours.
 fn judge_all(
   delivery: io.Folder,
@@ -101,22 +110,26 @@ fn judge_all(
   stock: Inventory,
   effort: Effort,
   terms: Terms,
-) -> Totals {
+  wants_list: Bool,
+) -> Judged {
   claim if succeeds { examine.examine.calls.size == draws.size }
-  claim if succeeds { (result.rejected > 0) == was_any_rejected() }
+  claim if succeeds { (result.totals.rejected > 0) == was_any_rejected() }
   claim if succeeds {
-    (result.failed_in_accepted > 0) == was_any_accepted_with_failures()
+    (result.totals.failed_in_accepted > 0) == was_any_accepted_with_failures()
   }
 
   cores.fold(
     List.filled_by(draws.size, index => index),
     :in_order,
-    Totals {},
+    Judged { totals: Totals {}, list: report.resend_header },
     index => (index, examine.examine(delivery, draws[index], stock, effort)),
     (edit so_far, take finished) => {
       (index, examined) = finished
       io.write_stdout(report.batch(draws[index], examined, terms))
-      so_far.add(examined)
+      so_far.totals.add(examined)
+      if wants_list {
+        so_far.list.add(report.resend_rows(draws[index].batch, examined))
+      }
     },
   )
 }
@@ -152,13 +165,17 @@ fn check(manifest_path: Path, delivery_path: Path, terms: Terms, options: CheckO
   delivery = io.Folder.open_to_read(delivery_path)
   draws = load_draws(manifest_path, options.seed, terms)
   workers.start(delivery_path, draws)
+  if options.resend is some(file) { resend.rehearse(file.path(), delivery_path) }
 
   io.write_stdout(report.heading(options.seed, terms))
   stock = Inventory.of(delivery, draws, io.stat(manifest_path))
   effort = Effort { reads_per_folder: options.follow_up, most_folders: options.folders }
-  totals = judge_all(delivery, draws, stock, effort, terms)
+  Judged { totals, list } =
+    judge_all(delivery, draws, stock, effort, terms, options.resend is not none)
 
   io.write_stdout(report.summary(totals, stock, terms))
+  if options.resend is some(file) { resend.save(file.path(), delivery_path, list) }
+
   if totals.rejected > 0 { return some_rejected }
   if totals.failed_in_accepted > 0 { return failed_files_accepted }
   if stock.has_only_listed_names() { 0 } else { unlisted_names }
@@ -202,13 +219,15 @@ fn run(options: Options) -> u8 {
 }
 
 fn main() -> u8 {
-  claim never uses files except [files.read]
+  claim never uses files except [files.read, resend.rehearse, resend.save]
 
   options = cli.read<Options>("spotcheck") catch e { return cli.report(e) }
   run(options) catch e {
     match e {
       manifest.Invalid(problem) => io.report(could_not_run, "spotcheck: bad manifest: {problem}")
       sampling.TooClose(problem) => io.report(could_not_run, "spotcheck: {problem}")
+      resend.Unsaved(problem) =>
+        io.report(could_not_run, "spotcheck: can't save the list: {problem}")
       io.Error(problem) => io.report(could_not_run, "spotcheck: {problem}")
     }
   }

@@ -1041,3 +1041,215 @@ test "no name can forge a line under an accepted batch, or when the rates are to
       .contains(`batch "a\x0d\x0aACCEPTED\x1b[A\xe2\x80\xae" would need`)
   })
 }
+
+// Adds a batch to the manifest and the delivery. Each file holds "page" and its own path.
+fn deliver_pages(batch_cell: Str, paths: [Text]) {
+  var rows = read_file("m.csv") else "batch,path,size,crc32\n"
+  for path in paths {
+    scan = "page {path}"
+    write_file("d/{path}", scan)
+    rows.add("{batch_cell},\"{path}\",{scan.size},{crc.crc32(0, scan).hex(8)}\n")
+  }
+
+  write_file("m.csv", rows)
+}
+
+fn damage_page(path: Str) { write_file("d/{path}", "Page {path}") }
+
+const list_header = "batch,path,size,crc32,problem\n"
+
+// This is longer than the lists that replace it.
+const older_list = list_header + "old,old/0.tif,1,00000000,missing\n".repeat(12)
+
+test "the list has the failed files, and what comes back can be checked against it" with scenarios {
+  with_tool(() => {
+    for title in ["herald", "courier", "gazette"] {
+      deliver_pages(title, List.filled_by(6, at => "{title}/reel{1 + at / 3}/{1 + at % 3}.tif"))
+    }
+
+    for path in ["herald/reel1/1.tif", "gazette/reel2/2.tif", "gazette/reel2/3.tif"] {
+      damage_page(path)
+    }
+
+    write_file("d/herald/reel1/3.tif", "page")
+    remove_file("d/herald/reel2/1.tif")
+    expect run_command("check m.csv d --damage 30% --risk 10% --seed 2027 --resend again.csv")
+      == CommandResult {
+        exit_code: 1,
+        stdout: """
+          Seed: 2027
+          A batch with 30% or more of its files damaged is accepted at most 10% of the time.
+
+          REJECTED herald (6 files): 2 files failed on name or size
+            1 file failed in herald/reel1/
+              herald/reel1/3.tif: size is 4, not 23
+            1 file failed in herald/reel2/
+              herald/reel2/1.tif: missing
+            Follow-up reads, which aren't part of the odds: 1 of 4 failed
+              No clear cluster in herald/reel1/: 1 of 2 failed there, 0 of 2 failed elsewhere
+              1 file failed in herald/reel1/
+                herald/reel1/1.tif: CRC-32 is ba543859, not b8b134c1
+          ACCEPTED courier (6 files): the sample of 4 passed
+          REJECTED gazette (6 files): the sample of 4 failed at read 2
+            gazette/reel2/3.tif: CRC-32 is a3a9986a, not 5d7f6610
+            Follow-up reads, which aren't part of the odds: 1 of 4 failed
+              No clear cluster in gazette/reel2/: 1 of 2 failed there, 0 of 2 failed elsewhere
+              1 file failed in gazette/reel2/
+                gazette/reel2/2.tif: CRC-32 is 9ec9b1da, not 601f4fa0
+
+          Batches: 1 accepted, 2 rejected
+          Unlisted names: 0
+          Files read: 6 for samples, 8 for follow-up
+
+          """,
+      }
+
+    expect read_file("again.csv") == """
+      batch,path,size,crc32,problem
+      herald,herald/reel1/1.tif,23,b8b134c1,"CRC-32 is ba543859, not b8b134c1"
+      herald,herald/reel1/3.tif,23,c27167a1,"size is 4, not 23"
+      herald,herald/reel2/1.tif,23,89592e5c,missing
+      gazette,gazette/reel2/2.tif,24,601f4fa0,"CRC-32 is 9ec9b1da, not 601f4fa0"
+      gazette,gazette/reel2/3.tif,24,5d7f6610,"CRC-32 is a3a9986a, not 5d7f6610"
+
+      """
+
+    expect run_command("select again.csv --damage 0% --risk 0% --seed 2027") == CommandResult {
+      stdout: """
+        batch,path
+        herald,herald/reel2/1.tif
+        herald,herald/reel1/1.tif
+        herald,herald/reel1/3.tif
+        gazette,gazette/reel2/3.tif
+        gazette,gazette/reel2/2.tif
+
+        """,
+    }
+
+    for path in [
+      "gazette/reel2/2.tif", "gazette/reel2/3.tif", "herald/reel1/1.tif", "herald/reel1/3.tif",
+      "herald/reel2/1.tif",
+    ] {
+      write_file("back/{path}", "page {path}")
+    }
+
+    expect run_command("check again.csv back --damage 0% --risk 0% --seed 2027") == CommandResult {
+      stdout: """
+        Seed: 2027
+        A batch with any of its files damaged is accepted at most 0% of the time.
+
+        ACCEPTED herald (3 files): the sample of 3 passed
+        ACCEPTED gazette (2 files): the sample of 2 passed
+
+        Batches: 2 accepted, 0 rejected
+        Unlisted names: 0
+        Files read: 5 for samples, 0 for follow-up
+
+        """,
+    }
+  })
+}
+
+test "an accepted batch's failures replace an older list, with their names quoted" with scenarios {
+  with_tool(() => {
+    paths = List.filled_by(20, at => "écho/reel {1 + at / 10}, a/{at % 10}.tif")
+    deliver_pages(`"Écho, ""soir"""`, paths)
+    for page in [4, 6] { damage_page("écho/reel 2, a/{page}.tif") }
+    write_file("lists/again.csv", older_list)
+    options = "--damage 30% --risk 10% --tolerate 10% --supplier-risk 20% --seed 2027"
+    expect run_command("check m.csv d {options} --resend lists/again.csv") == CommandResult {
+      exit_code: 4,
+      stdout: """
+        Seed: 2027
+        A batch with 30% or more of its files damaged is accepted at most 10% of the time.
+        With the right names and sizes, one with 10% or less is rejected at most 20% of the time.
+
+        ACCEPTED Écho, "soir" (20 files): 1 of 12 failed, and the sample of 13 allows 2
+          écho/reel 2, a/6.tif: CRC-32 is abc628f9, not 24139848
+          Follow-up reads, which aren't part of the odds: 1 of 8 failed
+            No clear cluster in écho/reel 2, a/: 1 of 3 failed there, 0 of 5 failed elsewhere
+            1 file failed in écho/reel 2, a/
+              écho/reel 2, a/4.tif: CRC-32 is d1067b99, not 5ed3cb28
+
+        Batches: 1 accepted, 0 rejected
+        Failed files in accepted batches: 2
+        Unlisted names: 0
+        Files read: 12 for samples, 8 for follow-up
+
+        """,
+    }
+
+    expect read_file("lists/again.csv") == """
+      batch,path,size,crc32,problem
+      "Écho, ""soir""\","écho/reel 2, a/4.tif",26,5ed3cb28,"CRC-32 is d1067b99, not 5ed3cb28"
+      "Écho, ""soir""\","écho/reel 2, a/6.tif",26,24139848,"CRC-32 is abc628f9, not 24139848"
+
+      """
+
+    expect run_command("select lists/again.csv --damage 0% --risk 0% --seed 2027")
+      == CommandResult {
+        stdout: """
+          batch,path
+          "Écho, ""soir""\","écho/reel 2, a/6.tif"
+          "Écho, ""soir""\","écho/reel 2, a/4.tif"
+
+          """,
+      }
+  })
+}
+
+test "if nothing failed, the list has its first line alone, even with an unlisted name"
+    with scenarios {
+  with_tool(() => {
+    deliver_pages("courier", ["courier/1.tif", "courier/2.tif", "courier/3.tif"])
+    write_file("d/courier/Thumbs.db", "x")
+    write_file("again.csv", older_list)
+    expect run_command("check m.csv d --damage 30% --risk 10% --seed 2027 --resend again.csv")
+      == CommandResult {
+        exit_code: 3,
+        stdout: """
+          Seed: 2027
+          A batch with 30% or more of its files damaged is accepted at most 10% of the time.
+
+          ACCEPTED courier (3 files): the sample of 3 passed
+          UNLISTED courier/Thumbs.db
+
+          Batches: 1 accepted, 0 rejected
+          Unlisted names: 1
+          Files read: 3 for samples, 0 for follow-up
+
+          """,
+      }
+
+    expect read_file("again.csv") == list_header
+    expect run_command("plan again.csv --damage 0% --risk 0%")
+      == CommandResult { exit_code: 2, stderr: "spotcheck: bad manifest: it lists no files\n" }
+  })
+}
+
+test "a list whose folder doesn't exist is refused before any of the report" with scenarios {
+  with_tool(() => {
+    deliver_pages("courier", ["courier/1.tif", "courier/2.tif", "courier/3.tif"])
+    damage_page("courier/2.tif")
+    expect run_command(
+      "check m.csv d --damage 30% --risk 10% --seed 2027 --resend nowhere/again.csv"
+    )
+      == CommandResult {
+        exit_code: 2,
+        stderr: "spotcheck: can't save the list: \"nowhere/again.csv\": no such file or folder\n",
+      }
+  })
+}
+
+test "a list in the delivery is refused before any of the report" with scenarios {
+  with_tool(() => {
+    deliver(["a/1"])
+    file = each("d/again.csv", "d/a/1")
+    expect run_check("--resend {file}") == CommandResult {
+      exit_code: 2,
+      stderr: "spotcheck: can't save the list: \"{file}\" is in the delivery, which a check never changes\n",
+    }
+
+    expect read_file("d/again.csv") is none and read_file("d/a/1") == "a/1"
+  })
+}
