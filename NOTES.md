@@ -84,7 +84,8 @@
 - A FILE that's in the delivery, or leads there by a link, is refused before any of the report, with
   exit code 2. So is one whose folder is missing or can't be written, and a folder, a pipe or a
   device other than /dev/null. The message names FILE.
-- The list is saved whole, after the last line of the report. If that fails, as on a full disk, the
-  report stands, and `check` names FILE and exits with 2.
+- The list is saved whole, after the last line of the report. If that fails, as on a full disk or
+  one that was removed, the report and its totals stand, and `check` names FILE and exits with 2.
+  If too many files are open for the list, the message names FILE and gives the usual advice.
 - If FILE is a symbolic link, the file that it leads to is replaced or created. A replaced file
   keeps its permissions, and one that you may not write isn't replaced.

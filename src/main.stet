@@ -71,6 +71,8 @@ const could_not_run: u8 = 2
 const unlisted_names: u8 = 3
 const failed_files_accepted: u8 = 4
 
+const open_files_advice: Literal = "try a lower --jobs, or a higher limit (ulimit -n)"
+
 fn Options.tolerance(self) -> Tolerance? {
   Tolerance { rate: try @tolerate, risk: try @supplier_risk }
 }
@@ -207,10 +209,7 @@ fn run(options: Options) -> u8 {
         if problem.reason is not :too_many { fail problem }
 
         // This names no file, since the one that happened to be refused isn't at fault.
-        io.report(
-          could_not_run,
-          "spotcheck: too many files are open: try a lower --jobs, or a higher limit (ulimit -n)",
-        )
+        io.report(could_not_run, "spotcheck: too many files are open: {open_files_advice}")
       }
     }
   }
@@ -226,6 +225,8 @@ fn main() -> u8 {
     match e {
       manifest.Invalid(problem) => io.report(could_not_run, "spotcheck: bad manifest: {problem}")
       sampling.TooClose(problem) => io.report(could_not_run, "spotcheck: {problem}")
+      resend.Unsaved(problem) if problem is :refused(io.Error { reason: :too_many, .. }) =>
+        io.report(could_not_run, "spotcheck: can't save the list: {problem}: {open_files_advice}")
       resend.Unsaved(problem) =>
         io.report(could_not_run, "spotcheck: can't save the list: {problem}")
       io.Error(problem) => io.report(could_not_run, "spotcheck: {problem}")

@@ -4,7 +4,8 @@ import file_details
 import sim
 import system { At, FileAccess, OpenFile, OpenMode }
 import server/scenarios {
-  CommandResult, main_host, read_file, remove_file, run_command, wait, write_file,
+  CommandResult, check_all_or_nothing, check_concurrent, main_host, read_file, remove_file,
+  run_command, wait, write_file,
 }
 
 fn with_tool(scene: fn()) { scenarios.run(main, autostart: false, scene) }
@@ -1251,5 +1252,168 @@ test "a list in the delivery is refused before any of the report" with scenarios
     }
 
     expect read_file("d/again.csv") is none and read_file("d/a/1") == "a/1"
+  })
+}
+
+const list_of_three_batches = list_header
+  + "b,b/reel0/1.tif,13,ca6db782,\"CRC-32 is 5df2d20f, not ca6db782\"\n"
+  + "c,c/reel0/0.tif,13,2a9b47b7,\"size is 0, not 13\"\n"
+
+fn every_file() -> Map<Text, List<u8>> {
+  var files = Map<Text, List<u8>>()
+  main_host().edit_disk(disk => { files = copy disk.files })
+  files
+}
+
+test "a check that stops for another reason changes no file" with scenarios {
+  with_tool(() => {
+    deliver_newspaper("mercury", reels: 6, pages_each: 10)
+    write_file("bad.csv", "batch,path,size,crc32\na,1,big,00000000\n")
+    write_file("again.csv", older_list)
+    arguments = each(
+      "bad.csv d {terms}",
+      "absent.csv d {terms}",
+      "m.csv absent {terms}",
+      "m.csv d --damage 1% --risk 5%",
+      "m.csv d --damage 90% --risk 5% --tolerate 85% --supplier-risk 0% --seed 1",
+    )
+    before = every_file()
+    stopped = run_command("check {arguments} --resend {each("again.csv", "new.csv")}")
+    expect stopped.exit_code == 2 and stopped == run_command("check {arguments}")
+    expect every_file() == before
+  })
+}
+
+test "a disk that's too full for the list leaves the older one, after the whole report"
+    with scenarios {
+  with_tool(() => {
+    deliver_three_batches()
+    write_file("again.csv", older_list)
+    main_host().edit_disk(disk => { disk.free_bytes = 10 })
+    before = every_file()
+    expect run_check("--resend again.csv") == CommandResult {
+      exit_code: 2,
+      stdout: run_check().stdout,
+      stderr: "spotcheck: can't save the list: \"again.csv\": the disk is full\n",
+    }
+
+    expect every_file() == before
+  })
+}
+
+test "whichever operation finds too many files open, the list is saved or the older one stays"
+    with scenarios {
+  with_tool_short_of_files(() => {
+    deliver_three_batches()
+    options = each("", "--jobs 1")
+    usual = run_check(options)
+    advice = "too many files are open: try a lower --jobs, or a higher limit (ulimit -n)\n"
+    var to_pass = 0
+    loop {
+      write_file("again.csv", older_list)
+      Refusal.to_pass = to_pass
+      checked = run_check("{options} --resend again.csv")
+      if checked.exit_code == 2 {
+        expect checked.stderr == "spotcheck: {advice}"
+          or checked.stderr == "spotcheck: can't save the list: \"again.csv\": {advice}"
+        expect usual.stdout.starts_with(checked.stdout) and read_file("again.csv") == older_list
+      } else {
+        expect checked == usual and read_file("again.csv") == list_of_three_batches
+      }
+
+      if Refusal.to_pass >= 0 { break }
+      to_pass += 1
+    }
+
+    expect to_pass > 0
+  })
+}
+
+// A disk error in the delivery rightly gives a third list, so the next test has the disk's errors.
+test "a kill or a power cut leaves the older list or the whole new one" with scenarios {
+  with_tool(() => {
+    deliver(["a/1"])
+    write_file("again.csv", older_list)
+    check_all_or_nothing("check m.csv d {terms} --resend again.csv", except: [:error])
+  })
+}
+
+// Makes the list as staff did, by picking the failed files out of a report and cutting their rows
+// from m.csv. No name may need quotes.
+fn list_by_hand(printed: Str) -> Text {
+  manifest_rows = (read_file("m.csv") else panic("deliver wrote it")).lines().map(row => "{row}")
+  var list = copy list_header
+  for batch_report in printed.replace("\nACCEPTED ", "\nREJECTED ").split_text("\nREJECTED ") {
+    var picked = List<(Text, Text)>()
+    for line in batch_report.lines() {
+      (path, some(problem)) = line.trim_start().cut_text(": ") else continue
+      row = manifest_rows.first_where(row => row.split(',').get(1) == path) else continue
+      picked.push(
+        (path, if problem.has(',') { "{row},\"{problem}\"\n" } else { "{row},{problem}\n" })
+      )
+    }
+
+    for (_, row) in picked.sorted() { list.add(row) }
+  }
+
+  list
+}
+
+test "whichever file operation fails, the list agrees with the report or the check exits with 2"
+    with scenarios {
+  with_tool(() => {
+    deliver_three_batches()
+    write_file("again.csv", older_list)
+    passed_first = each(0..=200)
+    main_host().edit_disk(disk => { disk.failing_calls = [passed_first] })
+    checked = run_check("--resend again.csv")
+    main_host().edit_disk(disk => {
+      // The last case is past the end of the run, so no operation was left out.
+      if passed_first == 200 { expect disk.failing_calls.size == 1 }
+      disk.failing_calls = []
+    })
+
+    saved = read_file("again.csv")
+    if checked.exit_code != 2 {
+      expect checked.exit_code == 1 and saved == list_by_hand(checked.stdout)
+    } else if checked.stdout.contains("Batches:") {
+      // The new list is in place if it was only the last sync that failed.
+      expect checked.stderr.starts_with("spotcheck: can't save the list: \"again.csv\"")
+      expect saved == older_list or saved == list_of_three_batches
+    } else {
+      expect saved == older_list
+    }
+  })
+}
+
+test "two checks that save to one file leave one whole list" with scenarios {
+  with_tool(() => {
+    deliver(["a/1"])
+    write_file("other.csv", "batch,path,size,crc32\nb,b/1,1,00000000\n")
+    check_concurrent(
+      "check m.csv d {terms} --resend again.csv",
+      "check other.csv d {terms} --resend again.csv",
+    )
+  })
+}
+
+test "batches that are read side by side give the list in the report's order" with scenarios {
+  with_tool(() => {
+    deliver_three_batches()
+    usual = run_check()
+    simulate(only: [], () => {
+      expect run_check("--resend again.csv") == usual
+      expect read_file("again.csv") == list_of_three_batches
+    })
+  })
+}
+
+test "a second round's list can replace the list that it's checked against" with scenarios {
+  with_tool(() => {
+    deliver_three_batches()
+    _ = run_check("--resend again.csv")
+    write_file("back/b/reel0/1.tif", "b/reel0/1.tif")
+    expect run_command("check again.csv back {terms} --resend again.csv").exit_code == 1
+    expect read_file("again.csv") == list_header + "c,c/reel0/0.tif,13,2a9b47b7,missing\n"
   })
 }
