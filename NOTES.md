@@ -87,5 +87,6 @@
 - The list is saved whole, after the last line of the report. If that fails, as on a full disk or
   one that was removed, the report and its totals stand, and `check` names FILE and exits with 2.
   If too many files are open for the list, the message names FILE and gives the usual advice.
+- A kill in the middle of a save may leave a hidden file beside FILE, which the next save removes.
 - If FILE is a symbolic link, the file that it leads to is replaced or created. A replaced file
   keeps its permissions, and one that you may not write isn't replaced.

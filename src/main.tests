@@ -1417,3 +1417,73 @@ test "a second round's list can replace the list that it's checked against" with
     expect read_file("again.csv") == list_header + "c,c/reel0/0.tif,13,2a9b47b7,missing\n"
   })
 }
+
+type Damage = sound | altered | resized | lost
+type Deliveries = List<Damage> where 1 <= it.size <= 40
+type Few = Int where 0 <= it <= 4
+
+// A folder's files and its subfolder's lie apart in the report, and among each other in the list.
+const odd_folders: List<Text> = ["", "3/", "3-a/", "3/2/"]
+
+test "the list is what staff would pick out of the report, which it doesn't change" (
+  states: Deliveries,
+  has_wrong_names: Bool,
+  is_tolerant: Bool,
+  follow_up: Few,
+) with scenarios {
+  with_tool(() => {
+    paths =
+      List.filled_by(states.size, at => "{["b", "a", "b"][at % 3]}/{odd_folders[at % 4]}{at}.tif")
+    deliver(paths)
+    write_file("d/a/unlisted.tif", "")
+    for at, state in states {
+      match state {
+        :sound => {}
+        :altered => damage(paths[at])
+        :resized => if has_wrong_names { write_file("d/{paths[at]}", "") }
+        :lost => if has_wrong_names { remove_file("d/{paths[at]}") }
+      }
+    }
+
+    options = "--follow-up {follow_up} {if is_tolerant { allow_one } else { "" }}"
+    var expected = every_file()
+    usual = run_check(options)
+    expect usual.exit_code != 2 and every_file() == expected
+
+    expect run_check("{options} --resend again.csv") == usual
+    expected["again.csv"] = list_by_hand(usual.stdout).into_bytes()
+    expect every_file() == expected
+  })
+}
+
+const odd_pieces: List<Text> = [
+  "x",
+  ",",
+  "\"",
+  "\n",
+  "\r",
+  " ",
+  "=",
+  "\u{feff}",
+  "\u{1b}",
+  "é",
+  stand_in,
+]
+
+type Piece = Int where 0 <= it <= 10
+type OddName = List<Piece> where 1 <= it.size <= 5
+
+test "any name reads back from the list as it was in the manifest" (batch: OddName, path: OddName)
+    with scenarios {
+  with_tool(() => {
+    cells = [batch, path].map(name => name.map(at => odd_pieces[at].replace("\"", "\"\"")).join(""))
+    write_file("m.csv", "batch,path,size,crc32\n\"{cells[0]}\",\"{cells[1]}\",1,00000000\n")
+    write_file("d/unlisted", "")
+    expect run_check("--resend again.csv").exit_code == 1
+
+    selection = run_command("select m.csv {terms}")
+    expect run_command("select again.csv {terms}") == selection
+    names = selection.stdout.trim_prefix("batch,path\n").trim_suffix("\n")
+    expect read_file("again.csv") == "{list_header}{names},1,00000000,missing\n"
+  })
+}

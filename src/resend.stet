@@ -4,6 +4,7 @@ import io
 import ./examine { Examined }
 import ./faults { Fault }
 import ./manifest { Batch, File }
+import ./workers
 
 pub data Row { file: File, fault: Fault }
 
@@ -36,10 +37,16 @@ pub fn save(file: Path, delivery: Path, list: Str) {
 
 type Abandoned {}
 
+// Finishing a save opens one more file than beginning it, and printing to a pipe keeps one open.
+const files_opened_later = 2
+
 // Begins a save and abandons it, so that a FILE that won't do is refused before hours of reading.
 // Keeping that save open instead would leave its hidden file behind after a Ctrl-C.
 pub fn rehearse(file: Path, delivery: Path) {
-  replace_file(file, delivery, _ => fail Abandoned {}) catch Abandoned(_) {}
+  replace_file(file, delivery, _ => {
+    workers.fail_unless_room_for(files_opened_later, delivery)
+    fail Abandoned {}
+  }) catch Abandoned(_) {}
 }
 
 fn replace_file<E>(

@@ -31,7 +31,7 @@ fn cores_with_work(draws: [Draw]) -> Int {
 }
 
 // Only opening them tells, since the program may have been started with other files open.
-fn fail_unless_room_for(count: Size, delivery_path: Path) {
+pub fn fail_unless_room_for(count: Size, delivery_path: Path) {
   var held = List<io.Folder>()
   for _ in 0..count { held.push(io.Folder.open_to_read(delivery_path)) }
 }
