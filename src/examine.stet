@@ -1,7 +1,7 @@
 // Takes one batch from its draw to its result.
 import io
 import ./draw { Draw }
-import ./faults { Failure, never_ran_out_of_files }
+import ./faults { Failure, are_among, never_ran_out_of_files }
 import ./follow_up { Effort, FollowUp }
 import ./inventory { Inventory }
 import ./verdict { Verdict }
@@ -10,6 +10,13 @@ pub data Examined { verdict: Verdict, follow_up: FollowUp? }
 
 // Returns every file that failed: on name or size, in the sample or in the follow-up.
 pub fn Examined.failures(self) -> List<Failure> {
+  claim every failure: Failure {
+    result.has(failure)
+      == (@verdict.failed_reads().has(failure)
+        or (@verdict is :failed_inventory(failures) and failures.has(failure))
+        or (@follow_up is some(found) and found.failures.has(failure)))
+  }
+
   in_verdict = match @verdict {
     :failed_inventory(failures) => failures
     :accepted(sampled) | :failed_sample(sampled) => sampled.failures
@@ -27,6 +34,9 @@ pub fn examine(delivery: io.Folder, draw: Draw, stock: Inventory, effort: Effort
       drawn == draw and identical(found, stock) and result.verdict == decided
     }
   }
+
+  // Only the batch's own files fail, so the list of those to send again has a row for each.
+  claim if succeeds { are_among(result.failures(), draw.batch.files) }
 
   // A batch has no result if one of its reads found too many files open.
   claim if succeeds { never_ran_out_of_files() }

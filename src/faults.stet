@@ -2,6 +2,7 @@
 import io
 import system { FsError }
 import ./contents
+import ./manifest { File }
 
 pub type Fault =
   | missing
@@ -15,6 +16,12 @@ pub type Fault =
 pub type DeliveryError = FsError where it is not :too_many | :canceled
 
 pub data Failure { path: Text, fault: Fault }
+
+pub spec fn are_among(failures: [Failure], files: [File]) -> Bool {
+  every failure in failures {
+    any file in files { file.path == failure.path }
+  }
+}
 
 // Fails with the error itself if it isn't about the delivery, which stops the check.
 pub fn Fault.of_error(error: io.Error) -> Fault {

@@ -7,7 +7,7 @@ import io
 import ./cluster { Finding, Tally }
 import ./contents
 import ./draw { Draw }
-import ./faults { Failure, never_ran_out_of_files }
+import ./faults { Failure, are_among, never_ran_out_of_files }
 import ./inventory { Inventory }
 import ./manifest { File, split_path }
 import ./verdict { Verdict }
@@ -50,6 +50,8 @@ pub fn investigate(
           + found.suspects.size * effort.reads_per_folder
   }
 
+  claim if succeeds and result is some(found) { are_among(found.failures, draw.batch.files) }
+
   // The suspects are the folders with the most failures.
   claim if succeeds and result is some(found) {
     any folders_by_failures(given, _) returned leads {
@@ -67,6 +69,7 @@ pub fn investigate(
     if not stock.faults.has(file.path) { unread.push(file) }
   }
 
+  prove every file in unread { draw.batch.files.has(file) }
   if unread.is_empty() { return none }
   survey = unread.first_items(max(draw.sample_size, effort.reads_per_folder))
   survey_failures = read_all(delivery, survey)
@@ -85,7 +88,10 @@ pub fn investigate(
   surveyed_in = survey.group_by(file => file.folder())
   failed_in = survey_failures.group_by(failure => split_path(failure.path).0)
   for folder in folders {
+    invariant are_among(found.failures, draw.batch.files)
+
     closer = unread_in.get(folder)?.first_items(effort.reads_per_folder) else []
+    prove every file in closer { unread.has(file) }
     closer_failures = read_all(delivery, closer)
     found.reads += closer.size
     found.failures.extend(closer_failures)
@@ -114,6 +120,11 @@ fn folders_of(files: [File]) -> Set<Str> {
 fn read_all(delivery: io.Folder, files: [read File]) -> List<Failure> {
   claim if succeeds { contents.verify.calls.size == files.size }
   claim if succeeds { never_ran_out_of_files() }
+  claim if succeeds {
+    every failure in result {
+      any file in files { file.path == failure.path }
+    }
+  }
 
   var failures = List<Failure>()
   for file in files {

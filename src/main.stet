@@ -163,6 +163,18 @@ fn check(manifest_path: Path, delivery_path: Path, terms: Terms, options: CheckO
   // It never finishes once it has been told that too many files are open.
   claim if succeeds { never_ran_out_of_files() }
 
+  // The list is saved last, and a check that saves it finishes. One that finishes has saved it.
+  claim before resend.save(_, _, _) { report.summary returned _ and io.write_stdout never failed }
+  claim after resend.save(_, _, _) returned _ { io.write_stdout never called }
+  claim if resend.save returned _ { succeeds }
+  claim if succeeds and options.resend is not none { resend.save returned _ }
+
+  // None of the report is printed until the save has been rehearsed.
+  claim before io.write_stdout(_) { options.resend is none or resend.rehearse returned _ }
+
+  // The list is kept out of the very delivery that's being checked.
+  claim before resend.replace_file(_, kept_out_of, _) { identical(kept_out_of, delivery_path) }
+
   if options.jobs is some(jobs) { cores.at_most(jobs) }
   delivery = io.Folder.open_to_read(delivery_path)
   draws = load_draws(manifest_path, options.seed, terms)
@@ -197,6 +209,11 @@ fn run(options: Options) -> u8 {
     terms.tolerance?.rate == options.tolerate and terms.tolerance?.risk == options.supplier_risk
   }
 
+  // Only a check with --resend writes a file.
+  claim before resend.replace_file(_, _, _) {
+    options.command is :check(_, _, chosen) and chosen.resend is not none
+  }
+
   terms = Terms { damage: options.damage, risk: options.risk, tolerance: options.tolerance() }
   match options.command {
     :plan(listing) => io.write_stdout(report.plan(manifest.load(listing.path()), terms))
@@ -218,7 +235,7 @@ fn run(options: Options) -> u8 {
 }
 
 fn main() -> u8 {
-  claim never uses files except [files.read, resend.rehearse, resend.save]
+  claim never uses files except [files.read, resend.replace_file]
 
   options = cli.read<Options>("spotcheck") catch e { return cli.report(e) }
   run(options) catch e {

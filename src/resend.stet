@@ -8,15 +8,47 @@ import ./workers
 
 pub data Row { file: File, fault: Fault }
 
+spec fn has_failed(file: File, examined: Examined) -> Bool {
+  any failure in examined.failures() { failure.path == file.path }
+}
+
 // Returns the batch's files that failed, as the manifest has them, in the order of their paths.
 pub fn rows(batch: Batch, examined: Examined) -> List<Row> {
-  var faults = Map<Text, Fault>()
-  for failure in examined.failures() { faults[failure.path] = failure.fault }
+  // There's a row for each of the batch's files that failed, and for no other.
+  claim is_permutation(
+    result.map(row => row.file),
+    batch.files.filter(file => has_failed(file, examined)),
+  )
 
-  var failed =
-    batch.files.filter_map(file => faults.get(file.path).map(fault => Row { file, fault }))
-  failed.sort_by(row => row.file.path[..])
-  failed
+  claim every row in result {
+    any failure in examined.failures() {
+      failure.path == row.file.path and failure.fault == row.fault
+    }
+  }
+
+  claim every at in 1..result.size { result[at - 1].file.path <= result[at].file.path }
+
+  var faults = Map<Text, Fault>()
+  failures = examined.failures()
+  for done, failure in failures {
+    invariant every path: Text {
+      faults.has(path) == any earlier in failures[..done] { earlier.path == path }
+    }
+
+    invariant every path, fault in faults {
+      any earlier in failures { earlier.path == path and earlier.fault == fault }
+    }
+
+    faults[failure.path] = failure.fault
+  }
+
+  var failed = batch.files.filter(file => faults.has(file.path))
+  prove every file in batch.files { faults.has(file.path) == has_failed(file, examined) }
+  prove failed == batch.files.filter(file => has_failed(file, examined))
+  failed.sort_by(file => file.path[..])
+  listed = failed.map(file => Row { file, fault: faults[file.path] })
+  prove listed.map(row => row.file) == failed
+  listed
 }
 
 pub type Unsaved = in_delivery(file: Text) | refused(io.Error)
@@ -54,6 +86,18 @@ fn replace_file<E>(
   delivery: Path,
   fill: fn(fn([u8]) fails io.Error) fails E | io.Error,
 ) {
+  claim never uses files except [files.read, io.save_with]
+
+  // It saves only to the file that it was given, and only if that was just seen to lead outside the
+  // delivery.
+  claim before io.save_with(saved, _, _) {
+    identical(saved, file) and any file_details.resolve_link(link) returned resolved {
+      identical(link, file) and any io.is_within(path, folder) returned false {
+        identical(path, resolved) and identical(folder, delivery)
+      }
+    }
+  }
+
   {
     // A save follows a link to a file that doesn't exist yet, and `is_within` alone doesn't.
     target = file_details.resolve_link(file)

@@ -2,7 +2,7 @@
 import io
 import ./contents
 import ./draw { Draw }
-import ./faults { Failure, never_ran_out_of_files }
+import ./faults { Failure, are_among, never_ran_out_of_files }
 import ./inventory { Inventory }
 
 // How many files were read to reach the verdict, which are the first of the draw, and those of
@@ -66,6 +66,11 @@ pub fn decide(delivery: io.Folder, draw: Draw, stock: Inventory) -> Verdict {
   // It's rejected only for a name or a size, or for more failures than the allowance.
   claim if succeeds {
     (result is :accepted(_)) == (is_complete(draw, stock) and failures_so_far() <= draw.allowance)
+  }
+
+  claim if succeeds { are_among(result.failed_reads(), draw.batch.files) }
+  claim if succeeds and result is :failed_inventory(failures) {
+    are_among(failures, draw.batch.files)
   }
 
   known = stock.failures_among(draw.batch.files)

@@ -1,5 +1,6 @@
 """Helpers for the scripts that run the built program, which $PROGRAM names."""
 import os
+import re
 import subprocess
 import time
 import zlib
@@ -34,6 +35,11 @@ def deliver(batches, reels, pages, contents=b"a scanned page"):
                     print(f"b{batch},{path},{size_and_checksum}", file=manifest)
 
 
+def listed_paths(manifest):
+    with open(manifest) as rows:
+        return [row.split(",")[1] for row in rows][1:]
+
+
 def check_at_scale(batches):
     """Checks batches of 10,000 files, in which one file is lost and 5% of one batch is ruined."""
     deliver(batches, reels=20, pages=500, contents=b"")
@@ -50,3 +56,21 @@ def check_at_scale(batches):
     assert result.stdout.count("(10,000 files): the sample of 294 passed") == batches - 2
     assert "b0/reel3/7.tif: missing" in result.stdout
     assert result.stdout.count("CLUSTER") == 1 and "CLUSTER in b1/reel5/" in result.stdout
+
+    # The lost file comes first in the list, and then those that were read in the ruined reel.
+    options = ["--damage", "1%", "--risk", "5%", "--seed", "1", "--resend", "again.csv"]
+    saving = check(*options, timeout=3600)
+    assert (saving.returncode, saving.stdout) == (1, result.stdout), saving.stderr
+    ruined = sorted(re.findall(r"(\S+): CRC-32 is", result.stdout))
+    assert listed_paths("again.csv") == ["b0/reel3/7.tif", *ruined]
+
+    # The longest list is that of a delivery in which every file is missing.
+    os.mkdir("empty")
+    start = time.monotonic()
+    saving = run("check", "manifest.csv", "empty", *options, timeout=3600)
+    print(f"listed them all as missing in {time.monotonic() - start:.1f} s")
+    assert saving.returncode == 1, saving.stderr
+    in_order = sorted(
+        listed_paths("manifest.csv"), key=lambda path: (int(path[1:path.index("/")]), path)
+    )
+    assert listed_paths("again.csv") == in_order
