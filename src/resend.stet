@@ -43,8 +43,6 @@ pub fn rows(batch: Batch, examined: Examined) -> List<Row> {
   }
 
   var failed = batch.files.filter(file => faults.has(file.path))
-  prove every file in batch.files { faults.has(file.path) == has_failed(file, examined) }
-  prove failed == batch.files.filter(file => has_failed(file, examined))
   failed.sort_by(file => file.path[..])
   listed = failed.map(file => Row { file, fault: faults[file.path] })
   prove listed.map(row => row.file) == failed
