@@ -81,12 +81,13 @@
 - The list that `--resend` saves has the batches in the report's order, and each one's files in the
   byte order of their paths. Names are exact, and are quoted as `select` gives them to a file. If
   nothing failed it has only its first line, and so is refused as a manifest.
-- A FILE that's in the delivery, or leads there by a link, is refused before any of the report, with
-  exit code 2. So is one whose folder is missing or can't be written, and a folder, a pipe or a
-  device other than /dev/null. The message names FILE.
+- A FILE that leads into the delivery, by its path or by a link, is refused before any of the
+  report, with exit code 2. So is one whose folder is missing or can't be written, and a folder, a
+  pipe or a device other than /dev/null. The message names FILE.
 - The list is saved whole, after the last line of the report. If that fails, as on a full disk or
   one that was removed, the report and its totals stand, and `check` names FILE and exits with 2.
   If too many files are open for the list, the message names FILE and gives the usual advice.
 - A kill in the middle of a save may leave a hidden file beside FILE, which the next save removes.
-- If FILE is a symbolic link, the file that it leads to is replaced or created. A replaced file
-  keeps its permissions, and one that you may not write isn't replaced.
+- If FILE is a symbolic link, even one of the delivery's that leads out of it, the file that it
+  leads to is replaced or created. A replaced file keeps its permissions, and one that you may not
+  write isn't replaced.
