@@ -1487,3 +1487,31 @@ test "any name reads back from the list as it was in the manifest" (batch: OddNa
     expect read_file("again.csv") == "{list_header}{names},1,00000000,missing\n"
   })
 }
+
+test "ditto marks are refused at the first row that has one, and hide no missing file"
+    with scenarios {
+  with_tool(() => {
+    for path in ["g/1.tif", "g/2.tif"] { write_file("d/{path}", "page {path}") }
+    in_notes = """
+      batch,path,size,crc32,note
+      gazette,g/1.tif,12,352def6b,faded
+      gazette,g/2.tif,12,728d95bb,"
+      gazette,g/3.tif,12,4fedbc0b,"
+
+      """
+    in_batches = """
+      batch,path,size,crc32
+      gazette,g/1.tif,12,352def6b
+
+      ",g/2.tif,12,728d95bb
+      ",g/3.tif,12,4fedbc0b
+
+      """
+    (rows, line) = each((in_notes, 3), (in_batches.replace("\n", "\r\n"), 4))
+    write_file("m.csv", rows)
+    expect run_command("{each_command()} --damage 30% --risk 10%") == CommandResult {
+      exit_code: 2,
+      stderr: "spotcheck: bad manifest: line {line}: a cell has a line break: look for a stray quote\n",
+    }
+  })
+}
