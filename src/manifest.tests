@@ -96,3 +96,45 @@ test "a name keeps its spaces" {
   expect parse_rows(" b , x ,1,00000000\n")
     == [Batch { name: " b ", files: [File { path: " x ", size: 1, checksum: 0 }] }]
 }
+
+// A line as it may be typed: how its cell in one column is quoted, and how the line ends.
+type Quoting = bare | quoted | ditto | unclosed | unopened
+
+table Ending | text: Str {
+  lf         | "\n"
+  cr_lf      | "\r\n"
+  blank_line | "\n\n"
+  cr         | "\r"
+}
+
+data TypedLine { quoting: Quoting, ending: Ending }
+type TypedLines = List<TypedLine> where 2 <= it.size <= 5
+
+fn typed(cell: Str, quoting: Quoting) -> Text {
+  match quoting {
+    :bare => cell
+    :quoted => "\"{cell}\""
+    :ditto => "\""
+    :unclosed => "\"{cell}"
+    :unopened => "{cell}\""
+  }
+}
+
+test "a manifest that's accepted has a file for each line after its first" (lines: TypedLines) {
+  column = each(0..5)
+  var text = ""
+  for at, line in lines {
+    var cells: List<Text> = ["b", "{at}.tif", "1", "00000000", "faded"]
+    if at == 0 { cells = ["batch", "path", "size", "crc32", "note"] }
+    cells[column] = typed(cells[column], line.quoting)
+    text.add(cells.join(",") + line.ending.text)
+  }
+
+  batches = parse_bytes(text) catch _ {
+    expect lines.any(line => line.quoting is not :bare | :quoted or line.ending == :cr)
+    return
+  }
+
+  expect batches.flat_map(batch => batch.files.map(file => "{file.path}"))
+    == List.filled_by(lines.size - 1, at => "{at + 1}.tif")
+}
