@@ -29,6 +29,7 @@
 13. A check that saves its list gives the same report and exit code as without `--resend`.
 14. Without `--resend`, no file is written. With it, a check that stops for any reason but the list
     itself leaves FILE as it was.
+15. No row of a manifest is passed over unnoticed.
 
 ## Other rules that a user would notice
 - Without `--tolerate`, one failure rejects a batch, even one with less damage than the intolerable
@@ -55,6 +56,8 @@
 - A manifest is refused whole, with exit code 2, if it has a bad row, lists a path twice or lists no
   files. A path has no part that's empty, `.` or `..`, and a checksum has all 8 digits. No two
   columns have the same name. Blank lines are skipped, and the spaces around a name are part of it.
+- A line break in a cell is an LF or a CR. A CR that's outside quotes and has no LF after it, or a
+  quote that's left open on the last line, is refused too, with a message of its own.
 - Batches are reported in the order in which the manifest first names them.
 - If too many files are open, at any step, `check` stops. It prints no part of a batch and no
   totals, and names no file or folder as failed, `UNSEARCHED` or `UNLISTED` for that reason. It

@@ -67,7 +67,7 @@ test "select lists each sample, and a stricter one begins with the same files" w
 
 test "select gives a name exactly, for another program to read" with scenarios {
   with_tool(() => {
-    name = "\"a, \"\"b\"\"\nc\""
+    name = "\"a, \"\"b\"\"\tc\""
     write_file("m.csv", "batch,path,size,crc32\n{name},{name},1,00000000\n")
     expect run_command("select m.csv {terms}")
       == CommandResult { stdout: "batch,path\n{name},{name}\n" }
@@ -508,8 +508,10 @@ test "a file that changes while it's read is a failure" with scenarios {
   })
 }
 
-// This could end a line and forge the next, or move a terminal's cursor, or reverse the text.
-const forgery = "\r\nACCEPTED\u{1b}[A\u{202e}"
+// This could end a line and forge the next, or move a terminal's cursor, or reverse the text. A
+// manifest can't have a CR or an LF in a name, so it has a form feed and a vertical tab.
+const forgery = "\u{c}\u{b}ACCEPTED\u{1b}[A\u{202e}"
+const forgery_with_line_break = "\r\nACCEPTED\u{1b}[A\u{202e}"
 const shown = "\u{fffd}\u{fffd}ACCEPTED\u{fffd}[A\u{fffd}"
 
 test "no name can forge a line, wherever it's printed" with scenarios {
@@ -526,11 +528,13 @@ test "no name can forge a line, wherever it's printed" with scenarios {
       """
     write_file("m.csv", rows.replace("~", forgery))
     write_file("d/a~/sound~".replace("~", forgery), "x")
-    for path in ["b~/damaged~", "c~/damaged~", "c~/folder~/inside", "file~", "unlisted~"] {
+    for path in ["b~/damaged~", "c~/damaged~", "c~/folder~/inside", "file~"] {
       write_file("d/{path.replace("~", forgery)}", "y")
     }
 
-    expect run_command("check m.csv d --damage 1% --risk 5% --seed '1{forgery}'") == CommandResult {
+    write_file("d/unlisted{forgery_with_line_break}", "y")
+    seed = "1{forgery_with_line_break}"
+    expect run_command("check m.csv d --damage 1% --risk 5% --seed '{seed}'") == CommandResult {
       exit_code: 1,
       stdout: """
         Seed: 1~
@@ -1039,7 +1043,7 @@ test "no name can forge a line under an accepted batch, or when the rates are to
 
       """)
     expect run_command("{command} --damage 90% --tolerate 85%").stderr
-      .contains(`batch "a\x0d\x0aACCEPTED\x1b[A\xe2\x80\xae" would need`)
+      .contains(`batch "a\x0c\x0bACCEPTED\x1b[A\xe2\x80\xae" would need`)
   })
 }
 
@@ -1456,6 +1460,13 @@ test "the list is what staff would pick out of the report, which it doesn't chan
   })
 }
 
+fn line_break_refusal(line: Int) -> CommandResult {
+  CommandResult {
+    exit_code: 2,
+    stderr: "spotcheck: bad manifest: line {line}: a cell has a line break: look for a stray quote\n",
+  }
+}
+
 const odd_pieces: List<Text> = [
   "x",
   ",",
@@ -1473,14 +1484,21 @@ const odd_pieces: List<Text> = [
 type Piece = Int where 0 <= it <= 10
 type OddName = List<Piece> where 1 <= it.size <= 5
 
-test "any name reads back from the list as it was in the manifest" (batch: OddName, path: OddName)
-    with scenarios {
+test "any name reads back from the list as it was in the manifest, unless it has a line break" (
+  batch: OddName,
+  path: OddName,
+) with scenarios {
   with_tool(() => {
     cells = [batch, path].map(name => name.map(at => odd_pieces[at].replace("\"", "\"\"")).join(""))
     write_file("m.csv", "batch,path,size,crc32\n\"{cells[0]}\",\"{cells[1]}\",1,00000000\n")
     write_file("d/unlisted", "")
-    expect run_check("--resend again.csv").exit_code == 1
+    checked = run_check("--resend again.csv")
+    if cells.any(cell => cell.has('\n') or cell.has('\r')) {
+      expect checked == line_break_refusal(2) and read_file("again.csv") is none
+      return
+    }
 
+    expect checked.exit_code == 1
     selection = run_command("select m.csv {terms}")
     expect run_command("select again.csv {terms}") == selection
     names = selection.stdout.trim_prefix("batch,path\n").trim_suffix("\n")
@@ -1509,9 +1527,36 @@ test "ditto marks are refused at the first row that has one, and hide no missing
       """
     (rows, line) = each((in_notes, 3), (in_batches.replace("\n", "\r\n"), 4))
     write_file("m.csv", rows)
-    expect run_command("{each_command()} --damage 30% --risk 10%") == CommandResult {
-      exit_code: 2,
-      stderr: "spotcheck: bad manifest: line {line}: a cell has a line break: look for a stray quote\n",
+    expect run_command("{each_command()} --damage 30% --risk 10%") == line_break_refusal(line)
+  })
+}
+
+test "a quoted note on one line is read, even a ditto mark" with scenarios {
+  with_tool(() => {
+    for path in ["g/1.tif", "g/2.tif"] { write_file("d/{path}", "page {path}") }
+    rows = [
+      "batch,path,size,crc32,note",
+      `gazette,g/1.tif,12,352def6b,"faded, torn"`,
+      `gazette,g/2.tif,12,728d95bb,""""`,
+      `gazette,g/3.tif,12,4fedbc0b,""""`,
+    ]
+    write_file("m.csv", rows.join("\r\n") + "\r\n")
+    expect run_command("check m.csv d --damage 30% --risk 10% --seed 2027") == CommandResult {
+      exit_code: 1,
+      stdout: """
+        Seed: 2027
+        A batch with 30% or more of its files damaged is accepted at most 10% of the time.
+
+        REJECTED gazette (3 files): 1 file failed on name or size
+          1 file failed in g/
+            g/3.tif: missing
+          Follow-up reads, which aren't part of the odds: 0 of 2 failed
+
+        Batches: 0 accepted, 1 rejected
+        Unlisted names: 0
+        Files read: 0 for samples, 2 for follow-up
+
+        """,
     }
   })
 }

@@ -13,6 +13,7 @@ pub data Batch { name: Text, files: List<File> } where files.size >= 1
 pub type Invalid =
   | bad_csv(line: Int, csv.ErrorKind)
   | bad_cell(line: Int, Column)
+  | line_break(line: Int)
   | missing_column(Column)
   | listed_twice(Text)
   | no_files
@@ -29,6 +30,7 @@ pub Invalid is Shown {
     match self {
       :bad_csv(line, kind) => "line {line}: {kind.message()}"
       :bad_cell(line, column) => "line {line}: {column.rule}"
+      :line_break(line) => "line {line}: a cell has a line break: look for a stray quote"
       :missing_column(column) => "the first line names no column {column.name}"
       :listed_twice(path) => "{path} is listed twice"
       :no_files => "it lists no files"
@@ -94,7 +96,7 @@ fn parse<E>(next_line: fn() -> List<u8>? fails E) -> List<Batch> {
   var rows = csv.named_line_reader(','), files_by_batch = Map<Text, List<File>>()
   loop {
     line = next_line()
-    match if line is some(bytes) { rows.add_line(concat([bytes, "\n"])) } else { rows.end() } {
+    match if line is some(bytes) { add_line(edit rows, bytes) } else { rows.end() } {
       :row => files_by_batch.get_or_insert(cell(rows, :batch), []).push(parse_file(rows))
       :invalid(kind) => fail Invalid.bad_csv(rows.error_line(), kind)
       :need_input => {}
@@ -108,6 +110,17 @@ fn parse<E>(next_line: fn() -> List<u8>? fails E) -> List<Batch> {
   for name, files in take files_by_batch { batches.push(Batch { name, files }) }
   refuse_repeats(batches)
   batches
+}
+
+// CSV lets a quoted cell run on over lines. Two stray quotes would then hide the rows between them.
+fn add_line(edit rows: csv.LineReader, line: [u8]) -> csv.LineResult {
+  if rows.is_mid_row() { fail Invalid.line_break(rows.line) }
+  outcome = rows.add_line(concat([line, "\n"]))
+
+  // A lone CR breaks a line too, and the reader only refuses one that's outside quotes.
+  has_lone_cr = line.find('\r') is some(at) and at < line.size - 1
+  if has_lone_cr and outcome is not :invalid(:bare_cr) { fail Invalid.line_break(rows.line) }
+  outcome
 }
 
 fn cell(rows: csv.LineReader, column: Column) -> Str {

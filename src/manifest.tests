@@ -97,6 +97,25 @@ test "a name keeps its spaces" {
     == [Batch { name: " b ", files: [File { path: " x ", size: 1, checksum: 0 }] }]
 }
 
+test "a line break in any cell is refused, with the line on which its row begins" {
+  var rows: List<List<Text>> = [
+    ["batch", "path", "size", "crc32", "note"],
+    ["b", "x", "1", "00000000", ""],
+    ["b", "y", "1", "00000000", ""],
+  ]
+  (row, column, line_break) = (each(0..3), each(0..5), each("\n", "\r\n", "\r", "\n\n"))
+  rows[row][column] = "\"{rows[row][column]}{line_break}\""
+
+  // A blank line comes before each row.
+  text = rows.map(cells => "\n{cells.join(",")}").join(each("\n", "\r\n"))
+  expect parse_bytes(text) fails Invalid.line_break(2 * row + 2)
+}
+
+test "a lone CR or a quote that can hide no row is refused for what it is" {
+  expect parse_bytes("batch,path,size,crc32\rb,x,1,00000000\r") fails Invalid.bad_csv(1, :bare_cr)
+  expect parse_rows("b,5\",1,00000000\nb,6\",1,00000000\n") fails Invalid.bad_csv(2, :bare_quote)
+}
+
 // A line as it may be typed: how its cell in one column is quoted, and how the line ends.
 type Quoting = bare | quoted | ditto | unclosed | unopened
 

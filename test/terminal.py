@@ -10,7 +10,7 @@ sys.dont_write_bytecode = True
 from deliveries import write
 
 # This sets the clipboard, clears the screen, starts a line and reverses the text.
-NAME = "a\x1b]52;c;eA==\x07\x9b2J\r\n\u202ez"
+NAME = "a\x1b]52;c;eA==\x07\x9b2J\f\v\u202ez"
 SHOWN = "a\ufffd]52;c;eA==\ufffd\ufffd2J\ufffd\ufffd\ufffdz"
 
 
@@ -30,7 +30,7 @@ def on_terminal(command):
 
 
 os.mkdir("delivery")
-write(NAME + " unlisted", b"")
+write(NAME + "\r\nunlisted", b"")
 row = f'"{NAME}","{NAME}",0,00000000\n'
 for name, rows in [("once.csv", row), ("twice.csv", row + row)]:
     with open(name, "w", encoding="utf-8", newline="") as manifest:
