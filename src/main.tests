@@ -1560,3 +1560,23 @@ test "a quoted note on one line is read, even a ditto mark" with scenarios {
     }
   })
 }
+
+const repair_advice =
+  "After a repair, check a rejected batch with its full manifest and a new seed.\n"
+
+test "a rejection advises a new seed, since the old one would accept a false repair"
+    with scenarios {
+  with_tool(() => {
+    paths = pages("a", 2, 10)
+    deliver(paths)
+    for path in paths { damage(path) }
+    rejected = run_check("--follow-up 4 --folders 0 --resend again.csv")
+    expect rejected.stdout.ends_with("Files read: 1 for samples, 5 for follow-up\n{repair_advice}")
+
+    // Only the 6 files on the list are mended, and 14 are left damaged.
+    list = read_file("again.csv") else panic("the check saved it")
+    for path in paths.filter(path => list.contains(path)) { write_file("d/{path}", path) }
+    expect run_check().exit_code == 0
+    expect run_command("check m.csv d --damage 50% --risk 2% --seed 2").exit_code == 1
+  })
+}
