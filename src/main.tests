@@ -1429,6 +1429,21 @@ type Few = Int where 0 <= it <= 4
 // A folder's files and its subfolder's lie apart in the report, and among each other in the list.
 const odd_folders: List<Text> = ["", "3/", "3-a/", "3/2/"]
 
+fn deliver_in_states(states: [Damage], has_wrong_names: Bool) {
+  paths =
+    List.filled_by(states.size, at => "{["b", "a", "b"][at % 3]}/{odd_folders[at % 4]}{at}.tif")
+  deliver(paths)
+  write_file("d/a/unlisted.tif", "")
+  for at, state in states {
+    match state {
+      :sound => {}
+      :altered => damage(paths[at])
+      :resized => if has_wrong_names { write_file("d/{paths[at]}", "") }
+      :lost => if has_wrong_names { remove_file("d/{paths[at]}") }
+    }
+  }
+}
+
 test "the list is what staff would pick out of the report, which it doesn't change" (
   states: Deliveries,
   has_wrong_names: Bool,
@@ -1436,19 +1451,7 @@ test "the list is what staff would pick out of the report, which it doesn't chan
   follow_up: Few,
 ) with scenarios {
   with_tool(() => {
-    paths =
-      List.filled_by(states.size, at => "{["b", "a", "b"][at % 3]}/{odd_folders[at % 4]}{at}.tif")
-    deliver(paths)
-    write_file("d/a/unlisted.tif", "")
-    for at, state in states {
-      match state {
-        :sound => {}
-        :altered => damage(paths[at])
-        :resized => if has_wrong_names { write_file("d/{paths[at]}", "") }
-        :lost => if has_wrong_names { remove_file("d/{paths[at]}") }
-      }
-    }
-
+    deliver_in_states(states, has_wrong_names)
     options = "--follow-up {follow_up} {if is_tolerant { allow_one } else { "" }}"
     var expected = every_file()
     usual = run_check(options)
@@ -1578,5 +1581,19 @@ test "a rejection advises a new seed, since the old one would accept a false rep
     for path in paths.filter(path => list.contains(path)) { write_file("d/{path}", path) }
     expect run_check().exit_code == 0
     expect run_command("check m.csv d --damage 50% --risk 2% --seed 2").exit_code == 1
+  })
+}
+
+test "a report ends with the advice on repairs exactly when it rejects a batch" (
+  states: Deliveries,
+  has_wrong_names: Bool,
+  is_tolerant: Bool,
+) with scenarios {
+  with_tool(() => {
+    deliver_in_states(states, has_wrong_names)
+    printed = run_check(if is_tolerant { allow_one } else { "" }).stdout
+    (_, last_lines) = printed.cut_text("\nFiles read: ")
+    expect last_lines?.cut('\n').1
+      == if printed.contains("\nREJECTED ") { repair_advice } else { "" }
   })
 }
