@@ -44,6 +44,9 @@ fn selected(options: Str = "") -> List<Text> {
     .map(row => "{row.cut_last(',').1 else ""}")
 }
 
+const repair_advice =
+  "After a repair, check a rejected batch with its full manifest and a new seed.\n"
+
 fn run_check(options: Str = "") -> CommandResult { run_command("check m.csv d {terms} {options}") }
 
 test "plan prints each batch's sample size" with scenarios {
@@ -162,6 +165,7 @@ test "any wrong name or size rejects its batch, with no sample read" with scenar
       Batches: 1 accepted, 1 rejected
       Unlisted names: 0
       Files read: 1 for samples, 17 for follow-up
+      After a repair, check a rejected batch with its full manifest and a new seed.
 
       """)
   })
@@ -239,6 +243,7 @@ test "batches that are read side by side give the same report as one at a time" 
       Batches: 1 accepted, 2 rejected
       Unlisted names: 0
       Files read: 3 for samples, 2 for follow-up
+      After a repair, check a rejected batch with its full manifest and a new seed.
 
       """)
     simulate(only: [], () => { expect run_check() == in_turn })
@@ -370,7 +375,9 @@ test "whichever operation finds too many files open, the check stops with a star
     write_file("d/m.csv", read_file("m.csv") else panic("deliver wrote it"))
     command = "check d/m.csv d {terms} {each("", "--jobs 1")}"
     usual = run_command(command)
-    expect usual.stdout.ends_with("Unlisted names: 1\nFiles read: 3 for samples, 2 for follow-up\n")
+    expect usual.stdout.ends_with(
+      "Unlisted names: 1\nFiles read: 3 for samples, 2 for follow-up\n{repair_advice}"
+    )
 
     var to_pass = 0
     while stops_at_refusal(command, usual, to_pass) { to_pass += 1 }
@@ -435,7 +442,7 @@ test "damage that's everywhere is no cluster, and no file is read twice" with sc
     printed = run_check().stdout
     expect printed.count("No clear cluster in") == 4 and not printed.contains("CLUSTER")
     expect paths.all(path => printed.count("{path}: CRC-32") == 1)
-    expect printed.ends_with("Files read: 1 for samples, 39 for follow-up\n")
+    expect printed.ends_with("Files read: 1 for samples, 39 for follow-up\n{repair_advice}")
     expect run_check("--folders 1").stdout
       .contains("Not followed up: 3 more folders with a failure")
     expect run_check("--folders 3").stdout.contains("Not followed up: 1 more folder with a failure")
@@ -449,9 +456,10 @@ test "a follow-up reads 30 files in each of 10 folders, unless it's told otherwi
     for path in paths { damage(path) }
 
     // The survey reads 30 files, or the sample's 6 if that's more.
-    expect run_check().stdout.ends_with("for samples, {30 + 10 * 30} for follow-up\n")
+    expect run_check().stdout
+      .ends_with("for samples, {30 + 10 * 30} for follow-up\n{repair_advice}")
     expect run_check("--follow-up 4 --folders 2").stdout
-      .ends_with("for samples, {6 + 2 * 4} for follow-up\n")
+      .ends_with("for samples, {6 + 2 * 4} for follow-up\n{repair_advice}")
   })
 }
 
@@ -464,10 +472,9 @@ test "follow-up reads change no verdict and no odds" with scenarios {
     thorough = run_command("{command} {each(1, 1000)}")
     (verdicts, _) = without.stdout.cut_text("\nBatches:")
     expect thorough.exit_code == without.exit_code and thorough.stdout.starts_with(verdicts)
-    expect thorough.stdout.contains(
-      without.stdout[verdicts.size..].trim_suffix("0 for follow-up\n")
-    )
-    expect without.stdout.ends_with(", 0 for follow-up\n")
+    ending = "0 for follow-up\n{if without.exit_code == 1 { repair_advice } else { "" }}"
+    expect thorough.stdout.contains(without.stdout[verdicts.size..].trim_suffix(ending))
+    expect without.stdout.ends_with(", {ending}")
   })
 }
 
@@ -560,6 +567,7 @@ test "no name can forge a line, wherever it's printed" with scenarios {
         Batches: 1 accepted, 2 rejected
         Unlisted names: 1
         Files read: 2 for samples, 1 for follow-up
+        After a repair, check a rejected batch with its full manifest and a new seed.
 
         """.replace("~", shown),
     }
@@ -633,6 +641,7 @@ test "one failure rejects a batch" with scenarios {
         Batches: 1 accepted, 1 rejected
         Unlisted names: 0
         Files read: 10 for samples, 0 for follow-up
+        After a repair, check a rejected batch with its full manifest and a new seed.
 
         """,
     }
@@ -659,6 +668,7 @@ test "wrong sizes don't steer the follow-up" with scenarios {
         Batches: 0 accepted, 1 rejected
         Unlisted names: 0
         Files read: 0 for samples, 4 for follow-up
+        After a repair, check a rejected batch with its full manifest and a new seed.
 
         """,
     }
@@ -728,6 +738,7 @@ test "a file below a folder that can't be listed rejects only its own batch" wit
         Batches: 1 accepted, 1 rejected
         Unlisted names: 0
         Files read: 1 for samples, 0 for follow-up
+        After a repair, check a rejected batch with its full manifest and a new seed.
 
         """,
     }
@@ -844,6 +855,7 @@ test "failures over the allowance reject a batch, and all of them steer the foll
           Failed files in accepted batches: 0
           Unlisted names: 0
           Files read: 4 for samples, 16 for follow-up
+          After a repair, check a rejected batch with its full manifest and a new seed.
 
           """,
       }
@@ -906,6 +918,7 @@ test "no allowance covers a missing file" with scenarios {
         Failed files in accepted batches: 0
         Unlisted names: 0
         Files read: 7 for samples, 9 for follow-up
+        After a repair, check a rejected batch with its full manifest and a new seed.
 
         """,
     }
@@ -1105,6 +1118,7 @@ test "the list has the failed files, and what comes back can be checked against 
           Batches: 1 accepted, 2 rejected
           Unlisted names: 0
           Files read: 6 for samples, 8 for follow-up
+          After a repair, check a rejected batch with its full manifest and a new seed.
 
           """,
       }
@@ -1558,14 +1572,12 @@ test "a quoted note on one line is read, even a ditto mark" with scenarios {
         Batches: 0 accepted, 1 rejected
         Unlisted names: 0
         Files read: 0 for samples, 2 for follow-up
+        After a repair, check a rejected batch with its full manifest and a new seed.
 
         """,
     }
   })
 }
-
-const repair_advice =
-  "After a repair, check a rejected batch with its full manifest and a new seed.\n"
 
 test "a rejection advises a new seed, since the old one would accept a false repair"
     with scenarios {

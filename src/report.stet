@@ -192,11 +192,18 @@ pub fn summary(totals: Totals, stock: Inventory, terms: Terms) -> Text {
     text.add("Failed files in accepted batches: {totals.failed_in_accepted.with_commas()}\n")
   }
 
-  text + """
+  text.add("""
     Unlisted names: {stock.unlisted.size.with_commas()}
     Files read: {totals.sample_reads.with_commas()} for samples, {totals.follow_up_reads.with_commas()} for follow-up
 
-    """
+    """)
+
+  // Mending just the files that were named would make this seed's sample pass.
+  if totals.rejected > 0 {
+    text.add("After a repair, check a rejected batch with its full manifest and a new seed.\n")
+  }
+
+  text
 }
 
 fn in_order(failures: [Failure]) -> Text { failures.map(failure => "  {line(failure)}").join("") }

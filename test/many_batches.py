@@ -35,4 +35,5 @@ assert result.stdout.splitlines()[3:] == [
     "Batches: 3,000 accepted, 1 rejected",
     "Unlisted names: 0",
     "Files read: 6,000 for samples, 0 for follow-up",
+    "After a repair, check a rejected batch with its full manifest and a new seed.",
 ]

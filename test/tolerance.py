@@ -90,8 +90,8 @@ for seed in map(str, range(SEEDS)):
     arguments = *options(*TERMS), "--seed", seed
     assert run("select", "manifest.csv", *arguments).stdout.splitlines() == selection
     printed = check(*arguments, "--follow-up", "0").stdout.splitlines()
-    assert [line.split(": CRC-32")[0] for line in printed[4:-5]] == lines
-    assert printed[-3] == f"Failed files in accepted batches: {failed_in_accepted}"
+    assert [line.split(": CRC-32")[0] for line in printed[4:-6]] == lines
+    assert printed[-4] == f"Failed files in accepted batches: {failed_in_accepted}"
 
 trials = BATCHES // 2 * SEEDS
 for count, times in accepted.items():
