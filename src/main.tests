@@ -1609,3 +1609,116 @@ test "a report ends with the advice on repairs exactly when it rejects a batch" 
       == if printed.contains("\nREJECTED ") { repair_advice } else { "" }
   })
 }
+
+// The paths of a newspaper's pages, such as g/reel1/issue1/1.tif.
+fn issues_in(folder: Str, issues: Int, pages_each: Int) -> List<Text> {
+  List.filled_by(issues * pages_each, at => {
+    "{folder}/issue{1 + at / pages_each}/{1 + at % pages_each}.tif"
+  })
+}
+
+test "a ruined reel is named, though its pages lie in small issue folders" with scenarios {
+  with_tool(() => {
+    for reel in 1..=3 { deliver_pages("gazette", issues_in("g/reel{reel}", 3, 2)) }
+    for path in issues_in("g/reel2", 3, 2) { damage_page(path) }
+    command = "check m.csv d --damage 30% --risk 10% --follow-up 12 --seed 2045"
+    expect run_command(command) == CommandResult {
+      exit_code: 1,
+      stdout: """
+        Seed: 2045
+        A batch with 30% or more of its files damaged is accepted at most 10% of the time.
+
+        REJECTED gazette (18 files): the sample of 5 failed at read 1
+          g/reel2/issue3/2.tif: CRC-32 is 9c04f6c5, not 2c2ab819
+          Follow-up reads, which aren't part of the odds: 3 of 13 failed
+            CLUSTER below g/reel2/: 2 of 2 failed there, 0 of 10 failed elsewhere
+            No clear cluster in g/reel2/issue3/: 1 of 1 failed there, 1 of 11 failed elsewhere
+            No clear cluster in g/reel2/issue1/: 2 of 2 failed there, 1 of 11 failed elsewhere
+            2 files failed in g/reel2/issue1/
+              g/reel2/issue1/1.tif: CRC-32 is 4c3b9d3c, not fc15d3e0
+              g/reel2/issue1/2.tif: CRC-32 is 0b9be7ec, not bbb5a930
+            1 file failed in g/reel2/issue3/
+              g/reel2/issue3/1.tif: CRC-32 is dba48c15, not 6b8ac2c9
+
+        Batches: 0 accepted, 1 rejected
+        Unlisted names: 0
+        Files read: 1 for samples, 13 for follow-up
+        After a repair, check a rejected batch with its full manifest and a new seed.
+
+        """,
+    }
+  })
+}
+
+test "a higher folder that's no cluster gets no line" with scenarios {
+  with_tool(() => {
+    for reel in 1..=4 { deliver_pages("gazette", issues_in("g/reel{reel}", 3, 3)) }
+    for page in ["issue1/1", "issue2/3", "issue3/2"] { damage_page("g/reel2/{page}.tif") }
+    command = "check m.csv d {tolerant} --follow-up 12 --folders 0 --seed 2048"
+    expect run_command(command) == CommandResult {
+      exit_code: 4,
+      stdout: """
+        Seed: 2048
+        A batch with 30% or more of its files damaged is accepted at most 10% of the time.
+        With the right names and sizes, one with 10% or less is rejected at most 10% of the time.
+
+        ACCEPTED gazette (36 files): 1 of 13 failed, and the sample of 14 allows 2
+          g/reel2/issue2/3.tif: CRC-32 is 0713d4c1, not b73d9a1d
+          Follow-up reads, which aren't part of the odds: 2 of 14 failed
+            Not followed up: 3 more folders with a failure (see --folders)
+            1 file failed in g/reel2/issue1/
+              g/reel2/issue1/1.tif: CRC-32 is 4c3b9d3c, not fc15d3e0
+            1 file failed in g/reel2/issue3/
+              g/reel2/issue3/2.tif: CRC-32 is 9c04f6c5, not 2c2ab819
+
+        Batches: 1 accepted, 0 rejected
+        Failed files in accepted batches: 3
+        Unlisted names: 0
+        Files read: 13 for samples, 14 for follow-up
+
+        """,
+    }
+  })
+}
+
+test "one cluster may lie below another, and --folders limits neither" with scenarios {
+  with_tool(() => {
+    for reel in ["am/reel1", "am/reel2", "pm/reel1", "pm/reel2"] {
+      deliver_pages("gazette", issues_in("{reel}/tif", 2, 4))
+    }
+
+    deliver_pages("gazette", ["pm/reel1/tif/target.tif"])
+    for path in issues_in("pm/reel1/tif", 2, 4) + ["pm/reel1/tif/target.tif"] { damage_page(path) }
+    command = "check m.csv d --damage 30% --risk 10% --folders 0 --seed 2027"
+    expect run_command(command) == CommandResult {
+      exit_code: 1,
+      stdout: """
+        Seed: 2027
+        A batch with 30% or more of its files damaged is accepted at most 10% of the time.
+
+        REJECTED gazette (33 files): the sample of 6 failed at read 1
+          pm/reel1/tif/issue2/4.tif: CRC-32 is d33c75ff, not 32e40dfb
+          Follow-up reads, which aren't part of the odds: 7 of 30 failed
+            CLUSTER below pm/: 7 of 14 failed there, 0 of 16 failed elsewhere
+            CLUSTER below pm/reel1/tif/: 7 of 7 failed there, 0 of 23 failed elsewhere
+            Not followed up: 3 more folders with a failure (see --folders)
+            1 file failed in pm/reel1/tif/
+              pm/reel1/tif/target.tif: CRC-32 is 0e395892, not 3886fb32
+            3 files failed in pm/reel1/tif/issue1/
+              pm/reel1/tif/issue1/1.tif: CRC-32 is 2a34e012, not cbec9816
+              pm/reel1/tif/issue1/3.tif: CRC-32 is 50f4b372, not b12ccb76
+              pm/reel1/tif/issue1/4.tif: CRC-32 is e2d46f62, not 030c1766
+            3 files failed in pm/reel1/tif/issue2/
+              pm/reel1/tif/issue2/1.tif: CRC-32 is 1bdcfa8f, not fa04828b
+              pm/reel1/tif/issue2/2.tif: CRC-32 is 5c7c805f, not bda4f85b
+              pm/reel1/tif/issue2/3.tif: CRC-32 is 611ca9ef, not 80c4d1eb
+
+        Batches: 0 accepted, 1 rejected
+        Unlisted names: 0
+        Files read: 1 for samples, 30 for follow-up
+        After a repair, check a rejected batch with its full manifest and a new seed.
+
+        """,
+    }
+  })
+}
