@@ -1722,3 +1722,34 @@ test "one cluster may lie below another, and --folders limits neither" with scen
     }
   })
 }
+
+// How many subfolders each folder has, at each level of a tree.
+type Branches = Int where 2 <= it <= 3
+type Levels = List<Branches> where 1 <= it.size <= 3
+
+test "a folder that's wholly ruined is named, however far above its pages it lies" (
+  levels: Levels,
+  ruined_level: Few,
+  position: u8,
+) with scenarios {
+  with_tool(() => {
+    var tree: List<List<Text>> = [["a"]]
+    for above, branches in levels {
+      tree.push(tree[above].flat_map(folder => List.filled_by(branches, at => "{folder}/{at}")))
+    }
+
+    candidates = tree[1 + ruined_level % levels.size]
+    ruined = candidates[position % candidates.size]
+    paths = tree[levels.size].flat_map(folder => List.filled_by(4, at => "{folder}/{at}.tif"))
+    below = paths.filter(path => path.starts_with("{ruined}/"))
+
+    // The missing file rejects the batch, and the follow-up then reads all the rest.
+    deliver(paths + ["{ruined}/lost.tif"])
+    remove_file("d/{ruined}/lost.tif")
+    for path in below { damage(path) }
+    counts = "{below.size} of {below.size} failed there, 0 of {paths.size - below.size}"
+    expect run_check("--follow-up {paths.size}").stdout
+      .lines()
+      .any(line => line.starts_with("    CLUSTER ") and line.contains(" {ruined}/: {counts} "))
+  })
+}
