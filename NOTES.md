@@ -30,6 +30,7 @@
 14. Without `--resend`, no file is written. With it, a check that stops for any reason but the list
     itself leaves FILE as it was.
 15. No row of a manifest is passed over unnoticed.
+16. Judging higher folders reads no more files, and changes no verdict, exit code or list.
 
 ## Other rules that a user would notice
 - Without `--tolerate`, one failure rejects a batch, even one with less damage than the intolerable
@@ -71,9 +72,13 @@
 - The manifest may lie inside the delivery, and neither it nor a hard link to it is reported as
   unlisted. A folder that holds only the manifest is.
 - Even on a disk that ignores case, a file is missing if any part of its path differs in case.
-- A cluster is judged in the folder that directly holds the files, from follow-up reads alone.
-  Follow-up skips the files that the sample read, and those that failed on name or size. It may
-  read selected files that the sample stopped short of.
+- A cluster is judged from follow-up reads alone. Follow-up skips the files that the sample read,
+  and those that failed on name or size. It may read selected files that the sample stopped short
+  of.
+- `CLUSTER in` is about the files that a folder holds directly, and `CLUSTER below` about all in or
+  below it, so one folder can get both. The higher folders come from the manifest, and each shares
+  the 5% even if none of its files was delivered or read. Their lines come first, in the byte order
+  of their paths without the final slash.
 - All the sample's failures count toward which folders are followed up. Of folders with equally many
   failures, the one whose failure was read first goes first.
 - `plan` and `check` show a control character in a name, or a byte that isn't UTF-8, as U+FFFD.

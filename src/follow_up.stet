@@ -8,6 +8,7 @@ import ./cluster { Finding, Tally }
 import ./contents
 import ./draw { Draw }
 import ./faults { Failure, are_among, never_ran_out_of_files }
+import ./higher_folders { Cluster }
 import ./inventory { Inventory }
 import ./manifest { File, split_path }
 import ./verdict { Verdict }
@@ -18,6 +19,7 @@ pub data Suspect { folder: Text, inside: Tally, outside: Tally, finding: Finding
 pub data FollowUp {
   reads: Size,
   failures: List<Failure>,
+  higher_clusters: List<Cluster>,
   suspects: List<Suspect>,
   suspects_left_out: Size,  // folders with a failure that `most_folders` left no room for
 }
@@ -60,8 +62,20 @@ pub fn investigate(
     }
   }
 
-  // The false alarms are shared among all of the batch's folders.
-  claim before cluster.judge(_, _, folders) { folders == folders_of(draw.batch.files).size }
+  // A suspect's false alarms are shared among all of the batch's folders.
+  claim if succeeds and result is some(found) {
+    every suspect in found.suspects {
+      suspect.finding
+        == cluster.judge(suspect.inside, suspect.outside, folders_of(draw.batch.files).size)
+    }
+  }
+
+  // The higher folders are those of the whole batch, and are judged on the first reads alone.
+  claim before higher_folders.clusters(folders, surveyed, failures) {
+    folders == folders_of(draw.batch.files)
+      and read_all.calls.size == 1
+      and read_all(_, surveyed) returned failures
+  }
 
   if has_no_failure(outcome) or effort.reads_per_folder == 0 { return none }
   var unread = List<read File>()
@@ -75,11 +89,12 @@ pub fn investigate(
   survey_failures = read_all(delivery, survey)
   leads = folders_by_failures(outcome, survey_failures)
   folders = leads.first_items(effort.most_folders)
-  folders_in_batch = folders_of(draw.batch.files).size
+  folders_in_batch = folders_of(draw.batch.files)
 
   var found = FollowUp {
     reads: survey.size,
     failures: survey_failures,
+    higher_clusters: higher_folders.clusters(folders_in_batch, survey, survey_failures),
     suspects: [],
     suspects_left_out: leads.size - folders.size,
   }
@@ -101,7 +116,7 @@ pub fn investigate(
     failed = failed_in.get(folder)?.size else 0
     inside = Tally { reads: surveyed + closer.size, failed: failed + closer_failures.size }
     outside = Tally { reads: survey.size - surveyed, failed: survey_failures.size - failed }
-    finding = cluster.judge(inside, outside, folders_in_batch)
+    finding = cluster.judge(inside, outside, folders_in_batch.size)
     found.suspects.push(Suspect { folder, inside, outside, finding })
   }
 

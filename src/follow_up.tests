@@ -11,8 +11,8 @@ with Fs, Disk, FileInfo, FileControl = FakeDisk.new()
 type State = sound | damaged | absent
 data Page { path: Text, folder: Text, state: State }
 
-// One of these is the delivery's own, and one is inside another.
-const folder_paths: List<Text> = ["a", "", "a/b", "c", "d"]
+// One of these is the delivery's own, and two are inside another, which makes that a higher folder.
+const folder_paths: List<Text> = ["a", "", "a/b", "c", "d", "a/e"]
 
 // Makes `pages_each` pages in each of the first so many folders.
 fn lay_out(folders: Size, pages_each: Size, state_of: fn(Int, Int) -> State) -> List<Page> {
@@ -102,18 +102,25 @@ fn model(drawn: [Page], draw: Draw, folders: Size, effort: Effort) -> FollowUp? 
     })
   }
 
+  below = tally_of(survey.filter(page => page.path.starts_with("a/")))
+  rest = tally_of(survey.filter(page => not page.path.starts_with("a/")))
+  var higher_clusters = List<Cluster>()
+  if folders == 6 and cluster.judge(below, rest, 1) == :cluster {
+    higher_clusters.push(Cluster { folder: "a", inside: below, outside: rest })
+  }
+
   fault = faults.Fault.wrong_checksum(crc.crc32(0, "y"), crc.crc32(0, "x"))
   failures = follow_up_reads
     .filter(page => page.state == :damaged)
     .map(page => Failure { path: page.path, fault })
-  FollowUp { reads: follow_up_reads.size, failures, suspects, suspects_left_out }
+  FollowUp { reads: follow_up_reads.size, failures, higher_clusters, suspects, suspects_left_out }
 }
 
-type Folders = Int where 1 <= it <= 5
+type Folders = Int where 1 <= it <= 6
 type Few = Int where 0 <= it <= 12
 
 test "the verdict and the follow-up agree with a plain model" (
-  tenths_damaged: [Few; 5],
+  tenths_damaged: [Few; 6],
   folders: Folders,
   more_pages: Few,
   has_gaps: Bool,

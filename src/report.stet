@@ -133,6 +133,11 @@ fn against_allowance(draw: Draw, sampled: Sampled) -> Text {
 fn follow_up_text(found: FollowUp) -> Text {
   all = Tally { reads: found.reads, failed: found.failures.size }
   var text = "  Follow-up reads, which aren't part of the odds: {failed_share(all)}\n"
+  for higher in found.higher_clusters {
+    counts = comparison(higher.inside, higher.outside)
+    text.add("    CLUSTER below {folder_name(higher.folder)}: {counts}\n")
+  }
+
   for suspect in found.suspects {
     finding = match suspect.finding {
       :cluster => "CLUSTER in"
@@ -140,7 +145,7 @@ fn follow_up_text(found: FollowUp) -> Text {
       :nothing_to_compare => "Nothing to compare for"
     }
 
-    counts = "{failed_share(suspect.inside)} there, {failed_share(suspect.outside)} elsewhere"
+    counts = comparison(suspect.inside, suspect.outside)
     text.add("    {finding} {folder_name(suspect.folder)}: {counts}\n")
   }
 
@@ -150,6 +155,10 @@ fn follow_up_text(found: FollowUp) -> Text {
   }
 
   text + by_folder(found.failures, indent: "    ")
+}
+
+fn comparison(inside: Tally, outside: Tally) -> Text {
+  "{failed_share(inside)} there, {failed_share(outside)} elsewhere"
 }
 
 fn failed_share(tally: Tally) -> Text {

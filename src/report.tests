@@ -30,7 +30,13 @@ test "the list has the failures of any verdict and of its follow-up, in the mani
   sampled = Sampled { reads: 1, failures: first }
   examined = Examined {
     verdict: each(Verdict.accepted(sampled), :failed_sample(sampled), :failed_inventory(first)),
-    follow_up: FollowUp { reads: 2, failures: later, suspects: [], suspects_left_out: 0 },
+    follow_up: FollowUp {
+      reads: 2,
+      failures: later,
+      higher_clusters: [],
+      suspects: [],
+      suspects_left_out: 0,
+    },
   }
 
   expect resend_rows(batch_of("b", ["3", "2", "1"]), examined) == """

@@ -38,3 +38,9 @@ for folder in range(FOLDERS):
 for path in paths:
     write(path, b"")
 assert check_rejected(paths, "--folders", str(FOLDERS)).count("No clear cluster") == FOLDERS
+
+# Higher folders are judged: one at the end of a very long path, and then very many.
+deep = "absent" + "/link" * 200_000
+assert "0 of 0 failed elsewhere" in check_rejected([f"{deep}/a/1", f"{deep}/b/1", "file"])
+absent = [f"absent/{folder}/{side}/1" for folder in range(FOLDERS) for side in "ab"]
+assert "100,000 of 100,000 failed\n" in check_rejected(paths + absent)
