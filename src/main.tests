@@ -1753,3 +1753,18 @@ test "a folder that's wholly ruined is named, however far above its pages it lie
       .any(line => line.starts_with("    CLUSTER ") and line.contains(" {ruined}/: {counts} "))
   })
 }
+
+fn manifest_refusal(file: Str) -> Text {
+  "spotcheck: can't save the list: \"{file}\" is the manifest, which a check never changes\n"
+}
+
+test "a list that would replace the manifest is refused before any of the report" with scenarios {
+  with_tool(() => {
+    deliver_pages("gazette", ["g/1.tif", "g/2.tif", "g/3.tif"])
+    damage_page("g/2.tif")
+    expect run_command("check m.csv d --damage 30% --risk 10% --seed 2027 --resend ./m.csv")
+      == CommandResult { exit_code: 2, stderr: manifest_refusal("./m.csv") }
+    expect run_command("plan m.csv --damage 30% --risk 10%")
+      == CommandResult { stdout: "gazette: sample 3 of 3 files\nIn all: sample 3 of 3 files\n" }
+  })
+}
