@@ -5,7 +5,7 @@ import sim
 import system { At, FileAccess, OpenFile, OpenMode }
 import server/scenarios {
   CommandResult, check_all_or_nothing, check_concurrent, main_host, read_file, remove_file,
-  run_command, wait, write_file,
+  run_command, set_disk_fault, start_command, wait, write_file,
 }
 
 fn with_tool(scene: fn()) { scenarios.run(main, autostart: false, scene) }
@@ -1766,5 +1766,67 @@ test "a list that would replace the manifest is refused before any of the report
       == CommandResult { exit_code: 2, stderr: manifest_refusal("./m.csv") }
     expect run_command("plan m.csv --damage 30% --risk 10%")
       == CommandResult { stdout: "gazette: sample 3 of 3 files\nIn all: sample 3 of 3 files\n" }
+  })
+}
+
+// Makes a change while the check is held up at the file `slow`, part of the way through its report.
+fn run_during(command: Str, slow: Str, change: fn()) -> CommandResult {
+  set_disk_fault(:stalled(slow))
+  running = start_command(command)
+  wait(1s)
+  expect running.stdout().starts_with("Seed: ") and not running.stdout().contains("Batches: ")
+  main_host().run_function(change)
+  set_disk_fault(:ok)
+  exit_code = running.wait_for_exit(1m) else panic("nothing holds it up now")
+  CommandResult { exit_code, stdout: running.stdout(), stderr: running.stderr() }
+}
+
+// The ways in which out/list.csv can come to be the manifest in/m.csv.
+type Alias = symlink | hard_link | linked_folder | moved | moved_and_linked | linked_to_new_copy
+
+fn make_alias(alias: Alias) {
+  match alias {
+    :symlink => file_details.make_symlink("../in/m.csv", "out/list.csv")
+    :hard_link => file_details.make_hard_link("in/m.csv", "out/list.csv")
+    :linked_folder => {
+      file_details.make_symlink("m.csv", "in/list.csv")
+      io.remove("out")
+      file_details.make_symlink("in", "out")
+    }
+    :moved => io.rename("in/m.csv", "out/list.csv")
+    :moved_and_linked => {
+      io.rename("in/m.csv", "out/list.csv")
+      file_details.make_symlink("../out/list.csv", "in/m.csv")
+    }
+    :linked_to_new_copy => {
+      io.save("in/m.csv", io.read("in/m.csv"))
+      file_details.make_symlink("../in/m.csv", "out/list.csv")
+    }
+  }
+}
+
+test "a check never changes its manifest, however and whenever FILE comes to be it" with scenarios {
+  with_tool(() => {
+    deliver_three_batches()
+    usual = run_check()
+    rows = read_file("m.csv") else panic("deliver wrote it")
+    write_file("in/m.csv", rows)
+    main_host().run_function(() => io.make_folders("out"))
+    (alias, is_at_start) = (each(Alias.all), each(true, false))
+    manifest = if is_at_start and alias == :moved { "out/list.csv" } else { "in/m.csv" }
+    command = "check {manifest} d {terms} --resend out/list.csv"
+    checked = if is_at_start {
+      main_host().run_function(() => make_alias(alias))
+      run_command(command)
+    } else {
+      run_during(command, "d/c", () => make_alias(alias))
+    }
+
+    expect main_host().run_function(() => io.read_text("out/list.csv")) == rows
+    expect checked == CommandResult {
+      exit_code: 2,
+      stdout: if is_at_start { "" } else { usual.stdout },
+      stderr: manifest_refusal("out/list.csv"),
+    }
   })
 }
