@@ -1,11 +1,7 @@
 # Notes
 
 ## Open questions about the spec
-- Should `--resend` save a list inside the delivery? It was asked to save wherever we choose, but
-  that would break rule 7. So for now such a FILE is refused.
-- Should `--resend` refuse to replace the manifest that's being checked? It was asked to replace any
-  file that's there, and `check again.csv back --resend again.csv` suits a second round. So for now
-  it replaces a manifest that's outside the delivery, even the supplier's own.
+None.
 
 ## Rules that must always hold
 1. A batch with the damage rate that we can't tolerate, or worse, is accepted no more often than the
@@ -31,6 +27,7 @@
     itself leaves FILE as it was.
 15. No row of a manifest is passed over unnoticed.
 16. Judging higher folders reads no more files, and changes no verdict, exit code or list.
+17. A check never changes its manifest.
 
 ## Other rules that a user would notice
 - Without `--tolerate`, one failure rejects a batch, even one with less damage than the intolerable
@@ -90,8 +87,10 @@
   byte order of their paths. Names are exact, and are quoted as `select` gives them to a file. If
   nothing failed it has only its first line, and so is refused as a manifest.
 - A FILE that leads into the delivery, by its path or by a link, is refused before any of the
-  report, with exit code 2. So is one whose folder is missing or can't be written, and a folder, a
-  pipe or a device other than /dev/null. The message names FILE.
+  report, with exit code 2. So is the manifest, even by a hard link, one whose folder is missing or
+  can't be written, and a folder, a pipe or a device other than /dev/null. The message names FILE.
+- A FILE that comes to be the manifest during a check is refused after the report. That's the file
+  at the manifest's path, or the one that was read, if it was moved and is unchanged.
 - The list is saved whole, after the last line of the report. If that fails, as on a full disk or
   one that was removed, the report and its totals stand, and `check` names FILE and exits with 2.
   If too many files are open for the list, the message names FILE and gives the usual advice.

@@ -172,23 +172,29 @@ fn check(manifest_path: Path, delivery_path: Path, terms: Terms, options: CheckO
   // None of the report is printed until the save has been rehearsed.
   claim before io.write_stdout(_) { options.resend is none or resend.rehearse returned _ }
 
-  // The list is kept out of the very delivery that's being checked.
-  claim before resend.replace_file(_, kept_out_of, _) { identical(kept_out_of, delivery_path) }
+  // The list is kept out of the very manifest and delivery that are being checked.
+  claim before resend.replace_file(_, inputs, _) {
+    identical(inputs.manifest, manifest_path)
+      and identical(inputs.delivery, delivery_path)
+      and io.stat(manifest_path) returned inputs.manifest_stat
+  }
 
   if options.jobs is some(jobs) { cores.at_most(jobs) }
   delivery = io.Folder.open_to_read(delivery_path)
+  manifest_stat = io.stat(manifest_path)
+  inputs = resend.Inputs { manifest: manifest_path, manifest_stat, delivery: delivery_path }
   draws = load_draws(manifest_path, options.seed, terms)
   workers.start(delivery_path, draws)
-  if options.resend is some(file) { resend.rehearse(file.path(), delivery_path) }
+  if options.resend is some(file) { resend.rehearse(file.path(), inputs) }
 
   io.write_stdout(report.heading(options.seed, terms))
-  stock = Inventory.of(delivery, draws, io.stat(manifest_path))
+  stock = Inventory.of(delivery, draws, manifest_stat)
   effort = Effort { reads_per_folder: options.follow_up, most_folders: options.folders }
   Judged { totals, list } =
     judge_all(delivery, draws, stock, effort, terms, options.resend is not none)
 
   io.write_stdout(report.summary(totals, stock, terms))
-  if options.resend is some(file) { resend.save(file.path(), delivery_path, list) }
+  if options.resend is some(file) { resend.save(file.path(), inputs, list) }
 
   if totals.rejected > 0 { return some_rejected }
   if totals.failed_in_accepted > 0 { return failed_files_accepted }

@@ -1426,13 +1426,16 @@ test "batches that are read side by side give the list in the report's order" wi
   })
 }
 
-test "a second round's list can replace the list that it's checked against" with scenarios {
+test "a second round's list takes a new name" with scenarios {
   with_tool(() => {
     deliver_three_batches()
     _ = run_check("--resend again.csv")
     write_file("back/b/reel0/1.tif", "b/reel0/1.tif")
-    expect run_command("check again.csv back {terms} --resend again.csv").exit_code == 1
-    expect read_file("again.csv") == list_header + "c,c/reel0/0.tif,13,2a9b47b7,missing\n"
+    expect run_command("check again.csv back {terms} --resend again.csv")
+      == CommandResult { exit_code: 2, stderr: manifest_refusal("again.csv") }
+    expect run_command("check again.csv back {terms} --resend again2.csv").exit_code == 1
+    expect read_file("again.csv") == list_of_three_batches
+    expect read_file("again2.csv") == list_header + "c,c/reel0/0.tif,13,2a9b47b7,missing\n"
   })
 }
 

@@ -2,7 +2,7 @@
 import file_details
 import io
 import ./examine { Examined }
-import ./faults { Fault }
+import ./faults { DeliveryError, Fault }
 import ./manifest { Batch, File }
 import ./workers
 
@@ -49,21 +49,27 @@ pub fn rows(batch: Batch, examined: Examined) -> List<Row> {
   listed
 }
 
-pub type Unsaved = in_delivery(file: Text) | refused(io.Error)
+// What a check reads, and so what its list must be kept out of.
+pub data Inputs {
+  manifest: Path,
+  manifest_stat: io.Stat?,  // as it was when the check began
+  delivery: Path,
+}
+
+pub type Unsaved = in_delivery(file: Text) | is_manifest(file: Text) | refused(io.Error)
 
 pub Unsaved is Shown {
   fn text(self) -> LogLine {
     match self {
       :in_delivery(file) => "{file} is in the delivery, which a check never changes"
+      :is_manifest(file) => "{file} is the manifest, which a check never changes"
       :refused(error) => "{error}"
     }
   }
 }
 
 // Replaces the file whole, or else leaves it as it was.
-pub fn save(file: Path, delivery: Path, list: Str) {
-  replace_file(file, delivery, add => add(list))
-}
+pub fn save(file: Path, inputs: Inputs, list: Str) { replace_file(file, inputs, add => add(list)) }
 
 type Abandoned {}
 
@@ -72,16 +78,16 @@ const files_opened_later = 2
 
 // Begins a save and abandons it, so that a FILE that won't do is refused before hours of reading.
 // Keeping that save open instead would leave its hidden file behind after a Ctrl-C.
-pub fn rehearse(file: Path, delivery: Path) {
-  replace_file(file, delivery, _ => {
-    workers.fail_unless_room_for(files_opened_later, delivery)
+pub fn rehearse(file: Path, inputs: Inputs) {
+  replace_file(file, inputs, _ => {
+    workers.fail_unless_room_for(files_opened_later, inputs.delivery)
     fail Abandoned {}
   }) catch Abandoned(_) {}
 }
 
 fn replace_file<E>(
   file: Path,
-  delivery: Path,
+  inputs: Inputs,
   fill: fn(fn([u8]) fails io.Error) fails E | io.Error,
 ) {
   claim never uses files except [files.read, io.save_with]
@@ -91,18 +97,43 @@ fn replace_file<E>(
   claim before io.save_with(saved, _, _) {
     identical(saved, file) and any file_details.resolve_link(link) returned resolved {
       identical(link, file) and any io.is_within(path, folder) returned false {
-        identical(path, resolved) and identical(folder, delivery)
+        identical(path, resolved) and identical(folder, inputs.delivery)
       }
+    }
+  }
+
+  // Nor does it save over a file that was just seen to be the manifest.
+  claim before io.save_with(saved, _, _) {
+    any io.stat(path) returned found {
+      identical(path, saved) and (found is none or found != inputs.manifest_stat)
     }
   }
 
   {
     // A save follows a link to a file that doesn't exist yet, and `is_within` alone doesn't.
     target = file_details.resolve_link(file)
-    if io.is_within(target, delivery) { fail Unsaved.in_delivery(file.display()) }
+    if io.is_within(target, inputs.delivery) { fail Unsaved.in_delivery(file.display()) }
+    if inputs.is_manifest(file) { fail Unsaved.is_manifest(file.display()) }
     io.save_with(file, fill)
   } catch io.Error(error) {
     // The error itself may name a link's target in place of the file.
     fail Unsaved.refused(io.error(file, error.reason))
   }
+}
+
+// The manifest may have been moved since the check began, or edited where it is. Its old inode
+// alone wouldn't tell, since a new file can be given that of one which was removed.
+fn Inputs.is_manifest(self, file: Path) -> Bool {
+  found = io.stat(file) else return false
+  found == @manifest_stat or leads_to(@manifest, found)
+}
+
+// A path that has stopped working leads to nothing.
+fn leads_to(path: Path, known: io.Stat) -> Bool {
+  found = io.stat(path) catch e {
+    if DeliveryError.of(e.reason) is none { fail e }
+    none
+  }
+
+  found is some(stat) and stat.is_same_file(known)
 }

@@ -4,6 +4,7 @@ import system { FakeDisk }
 fn lay_out() {
   for folder in ["d/reel", "lists"] { io.make_folders(system.any_path(folder)) }
   io.save("d/reel/1.tif", "a page")
+  io.save("m.csv", "the manifest")
   io.save("lists/old.csv", "an older list")
   for (link, target) in [
     ("to_reel", "d/reel"),
@@ -16,6 +17,10 @@ fn lay_out() {
   ] {
     file_details.make_symlink(system.any_path(target), system.any_path(link))
   }
+}
+
+fn inputs_of(delivery: Path) -> Inputs {
+  Inputs { manifest: "m.csv", manifest_stat: io.stat("m.csv"), delivery }
 }
 
 with Fs, Disk, FileInfo, FileControl = FakeDisk.new()
@@ -32,10 +37,10 @@ test "a rehearsal changes no file, and a save changes only the one that FILE lea
     ("to_new_list", "lists/new.csv"),
   )
   var expected = copy Fs.files
-  rehearse(system.any_path(file), "d")
+  rehearse(system.any_path(file), inputs_of("d"))
   expect Fs.files == expected
 
-  save(system.any_path(file), "d", "new")
+  save(system.any_path(file), inputs_of("d"), "new")
   expected[target] = "new"
   expect Fs.files == expected
 }
@@ -57,15 +62,15 @@ test "no spelling of a path and no link gets a list into the delivery" {
   )
   (file, delivery) = (system.any_path(name), system.any_path(each("d", "d/", "to_delivery", ".")))
   changes = Fs.changes_tried
-  expect rehearse(file, delivery) fails Unsaved.in_delivery(name)
-  expect save(file, delivery, "new") fails Unsaved.in_delivery(name)
+  expect rehearse(file, inputs_of(delivery)) fails Unsaved.in_delivery(name)
+  expect save(file, inputs_of(delivery), "new") fails Unsaved.in_delivery(name)
   expect Fs.changes_tried == changes
 }
 
 test "a disk that ignores case gets no list into the delivery" {
   Fs.ignores_case = true
   lay_out()
-  expect rehearse("D/again.csv", "d") fails Unsaved.in_delivery("D/again.csv")
+  expect rehearse("D/again.csv", inputs_of("d")) fails Unsaved.in_delivery("D/again.csv")
 }
 
 test "a rehearsal refuses a place where no list could be saved, by the name that it was given" {
@@ -79,13 +84,22 @@ test "a rehearsal refuses a place where no list could be saved, by the name that
     ("to_new_list", :denied),
   )
   file = system.any_path(name)
-  expect rehearse(file, "d") fails Unsaved.refused(io.error(file, reason))
+  expect rehearse(file, inputs_of("d")) fails Unsaved.refused(io.error(file, reason))
 }
 
 test "a full disk leaves the older list" {
   lay_out()
   before = copy Fs.files
   Fs.free_bytes = 2
-  expect save("lists/old.csv", "d", "new") fails Unsaved.refused(io.error("lists/old.csv", :full))
+  expect save("lists/old.csv", inputs_of("d"), "new") fails Unsaved.refused(
+    io.error("lists/old.csv", :full)
+  )
   expect Fs.files == before
+}
+
+test "a copy of the manifest may be replaced" {
+  lay_out()
+  file_details.copy_with_times("m.csv", "lists/old.csv")
+  save("lists/old.csv", inputs_of("d"), "new")
+  expect io.read_text("lists/old.csv") == "new" and io.read_text("m.csv") == "the manifest"
 }

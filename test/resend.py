@@ -76,6 +76,14 @@ for file in [*in_delivery, "no/such/folder.csv", "lists", "pipe", "/dev/stdout"]
     assert ("is in the delivery" in result.stderr) == (file in in_delivery), result
 assert snapshot() == before
 
+os.symlink("manifest.csv", "to_manifest")
+os.link("manifest.csv", "second_name")
+rows = read("manifest.csv")
+for file in ["manifest.csv", os.path.abspath("manifest.csv"), "to_manifest", "second_name"]:
+    result = check(*TERMS, "--resend", file)
+    assert (result.returncode, result.stdout) == (2, ""), result
+    assert f'"{file}" is the manifest' in result.stderr and read(file) == rows, result
+
 # There's no room for the whole list.
 put_older_list()
 result = check_with_limit(resource.RLIMIT_FSIZE, len(HEADER), "--resend", "to_list")
