@@ -1833,3 +1833,75 @@ test "a check never changes its manifest, however and whenever FILE comes to be 
     }
   })
 }
+
+// What can become of the path in/d.
+type Fate = moved | removed | shut | now_a_file | now_a_loop | now_empty | now_leads_to_list
+
+fn befall(fate: Fate) {
+  match fate {
+    :moved => io.rename("in", "done")
+    :removed => io.remove_tree("in")
+    :shut => file_details.chmod("in", 0)
+    :now_a_file => {
+      io.rename("in", "done")
+      io.save("in", "")
+    }
+    :now_a_loop => {
+      io.rename("in", "done")
+      file_details.make_symlink("in", "in")
+    }
+    :now_empty => {
+      io.rename("in", "done")
+      io.make_folders("in/d")
+    }
+    :now_leads_to_list => {
+      io.rename("in/d", "done")
+      file_details.make_symlink("../lists", "in/d")
+    }
+  }
+}
+
+// Puts the three batches in in/d, with a copy of the manifest beside them.
+fn deliver_in_tray() {
+  deliver_three_batches()
+  write_file("in/m.csv", read_file("m.csv") else panic("deliver wrote it"))
+  write_file("lists/again.csv", older_list)
+  main_host().run_function(() => io.rename("d", "in/d"))
+}
+
+test "the list is saved, whatever becomes of the delivery's path" with scenarios {
+  with_tool(() => {
+    deliver_in_tray()
+    (manifest, fate) = (each("m.csv", "in/m.csv"), each(Fate.all))
+    command = "check {manifest} in/d {terms} --resend lists/again.csv"
+    checked = run_during(command, "in/d/c/reel0/1.tif", () => befall(fate))
+    expect checked.exit_code == 1 and checked.stderr == ""
+    expect read_file("lists/again.csv") == list_by_hand(checked.stdout)
+  })
+}
+
+test "a check that has begun its report saves the list, whenever the delivery's path stops working"
+    with scenarios {
+  with_tool(() => {
+    deliver_in_tray()
+    command = "check in/m.csv in/d {terms} --resend lists/again.csv"
+    usual = run_command(command)
+    write_file("lists/again.csv", older_list)
+    (operation, fate) = (each(1..=150), each(Fate.moved, :now_a_loop))
+    (checked, changed) = sim.pause_at_file_operation(
+      operation,
+      1m,
+      () => run_command(command),
+      _ => main_host().run_function(() => befall(fate)),
+    )
+
+    if checked.stdout.is_empty() {
+      expect checked.exit_code == 2 and read_file("lists/again.csv") == older_list
+    } else {
+      expect checked == usual and read_file("lists/again.csv") == list_of_three_batches
+    }
+
+    // The last case is past the end of the run, so no operation was left out.
+    if operation == 150 { expect changed is none }
+  })
+}
