@@ -13,7 +13,8 @@ None.
    read in its place.
 5. Follow-up reads never change a verdict or the stated odds.
 6. A batch with a missing file, or a file of the wrong size, is never accepted.
-7. The check never changes the delivery, and reads nothing outside it but the manifest.
+7. The check never changes the delivery, and reads nothing outside it but the manifest. README.md
+   gives the limit on folders that are swapped during a check.
 8. Whatever the limit on open files, a check either gives the same report and exit code as without
    it, or stops with exit code 2 having printed only a start of that report.
 9. A batch is never accepted until so many files of its sample were read and passed that the rest
@@ -91,6 +92,8 @@ None.
   can't be written, and a folder, a pipe or a device other than /dev/null. The message names FILE.
 - A FILE that comes to be the manifest during a check is refused after the report. That's the file
   at the manifest's path, or the one that was read, if it was moved and is unchanged.
+- Once the report has begun, the list is saved whatever becomes of the delivery's path or the
+  manifest's. Before that, a check with `--resend` stops with exit code 2 if the delivery has gone.
 - The list is saved whole, after the last line of the report. If that fails, as on a full disk or
   one that was removed, the report and its totals stand, and `check` names FILE and exits with 2.
   If too many files are open for the list, the message names FILE and gives the usual advice.

@@ -172,8 +172,13 @@ fn check(manifest_path: Path, delivery_path: Path, terms: Terms, options: CheckO
   // None of the report is printed until the save has been rehearsed.
   claim before io.write_stdout(_) { options.resend is none or resend.rehearse returned _ }
 
+  // It's saved only to the file that the rehearsal allowed.
+  claim before resend.save(saved, _, _) {
+    any resend.rehearse(allowed, _) returned _ { identical(allowed, saved) }
+  }
+
   // The list is kept out of the very manifest and delivery that are being checked.
-  claim before resend.replace_file(_, inputs, _) {
+  claim before resend.replace_file(_, inputs, _, _) {
     identical(inputs.manifest, manifest_path)
       and identical(inputs.delivery, delivery_path)
       and io.stat(manifest_path) returned inputs.manifest_stat
@@ -182,7 +187,13 @@ fn check(manifest_path: Path, delivery_path: Path, terms: Terms, options: CheckO
   if options.jobs is some(jobs) { cores.at_most(jobs) }
   delivery = io.Folder.open_to_read(delivery_path)
   manifest_stat = io.stat(manifest_path)
-  inputs = resend.Inputs { manifest: manifest_path, manifest_stat, delivery: delivery_path }
+  inputs = resend.Inputs {
+    manifest: manifest_path,
+    manifest_stat,
+    delivery: delivery_path,
+    delivery_stat: delivery.stat(),
+  }
+
   draws = load_draws(manifest_path, options.seed, terms)
   workers.start(delivery_path, draws)
   if options.resend is some(file) { resend.rehearse(file.path(), inputs) }
@@ -216,7 +227,7 @@ fn run(options: Options) -> u8 {
   }
 
   // Only a check with --resend writes a file.
-  claim before resend.replace_file(_, _, _) {
+  claim before resend.replace_file(_, _, _, _) {
     options.command is :check(_, _, chosen) and chosen.resend is not none
   }
 

@@ -1905,3 +1905,32 @@ test "a check that has begun its report saves the list, whenever the delivery's 
     if operation == 150 { expect changed is none }
   })
 }
+
+test "a FILE that comes to lead into the delivery during a check is refused" with scenarios {
+  with_tool(() => {
+    deliver_in_tray()
+    command = "check m.csv in/d {terms} --resend lists/again.csv"
+    (link, target) = each(("lists", "in/d/a"), ("lists/again.csv", "../in/d/a/again.csv"))
+    checked = run_during(command, "in/d/c", () => {
+      io.rename(system.any_path(link), "aside")
+      file_details.make_symlink(system.any_path(target), system.any_path(link))
+    })
+
+    expect checked.exit_code == 2
+      and checked.stderr.contains(`"lists/again.csv" is in the delivery`)
+    expect read_file("in/d/a/again.csv") is none
+  })
+}
+
+test "a delivery that goes while its manifest is read is named, and FILE isn't" with scenarios {
+  with_tool(() => {
+    deliver_in_tray()
+    set_disk_fault(:stalled("m.csv"))
+    running = start_command("check m.csv in/d {terms} --jobs 1 --resend lists/again.csv")
+    wait(1s)
+    main_host().run_function(() => befall(:moved))
+    set_disk_fault(:ok)
+    expect running.wait_for_exit(1m) == 2 and running.stdout() == ""
+    expect running.stderr() == "spotcheck: \"in/d\": no such file or folder\n"
+  })
+}

@@ -49,12 +49,8 @@ pub fn rows(batch: Batch, examined: Examined) -> List<Row> {
   listed
 }
 
-// What a check reads, and so what its list must be kept out of.
-pub data Inputs {
-  manifest: Path,
-  manifest_stat: io.Stat?,  // as it was when the check began
-  delivery: Path,
-}
+// What a check reads, and so what its list must be kept out of. The stats are from when it began.
+pub data Inputs { manifest: Path, manifest_stat: io.Stat?, delivery: Path, delivery_stat: io.Stat? }
 
 pub type Unsaved = in_delivery(file: Text) | is_manifest(file: Text) | refused(io.Error)
 
@@ -68,8 +64,13 @@ pub Unsaved is Shown {
   }
 }
 
-// Replaces the file whole, or else leaves it as it was.
-pub fn save(file: Path, inputs: Inputs, list: Str) { replace_file(file, inputs, add => add(list)) }
+// Replaces the file whole, or else leaves it as it was. `rehearse` has already allowed it.
+pub fn save(file: Path, inputs: Inputs, list: Str) {
+  // It saves nothing if the system says that the file now leads into the delivery.
+  claim before io.save_with(_, _, _) { not (io.is_within returned true) }
+
+  replace_file(file, inputs, target => inputs.is_seen_in_delivery(target), add => add(list))
+}
 
 type Abandoned {}
 
@@ -79,40 +80,50 @@ const files_opened_later = 2
 // Begins a save and abandons it, so that a FILE that won't do is refused before hours of reading.
 // Keeping that save open instead would leave its hidden file behind after a Ctrl-C.
 pub fn rehearse(file: Path, inputs: Inputs) {
-  replace_file(file, inputs, _ => {
-    workers.fail_unless_room_for(files_opened_later, inputs.delivery)
-    fail Abandoned {}
-  }) catch Abandoned(_) {}
+  // It neither begins the save nor allows the file unless that's seen to lead outside the delivery.
+  claim before io.save_with(_, _, _) { was_seen_outside(file, inputs.delivery) }
+  claim if succeeds { was_seen_outside(file, inputs.delivery) }
+
+  _ = io.real_path(inputs.delivery)  // If the delivery has gone already, FILE isn't to blame.
+  replace_file(
+    file,
+    inputs,
+    target => io.is_within(target, inputs.delivery),
+    _ => {
+      workers.fail_unless_room_for(files_opened_later, inputs.delivery)
+      fail Abandoned {}
+    },
+  ) catch Abandoned(_) {}
+}
+
+spec fn was_seen_outside(file: Path, delivery: Path) -> Bool {
+  any file_details.resolve_link(link) returned resolved {
+    identical(link, file) and any io.is_within(path, folder) returned false {
+      identical(path, resolved) and identical(folder, delivery)
+    }
+  }
 }
 
 fn replace_file<E>(
   file: Path,
   inputs: Inputs,
+  is_in_delivery: fn(Path) -> Bool fails io.Error,
   fill: fn(fn([u8]) fails io.Error) fails E | io.Error,
 ) {
   claim never uses files except [files.read, io.save_with]
 
-  // It saves only to the file that it was given, and only if that was just seen to lead outside the
-  // delivery.
+  // It saves only to the file that it was given, and only if that was just seen not to be the
+  // manifest.
   claim before io.save_with(saved, _, _) {
-    identical(saved, file) and any file_details.resolve_link(link) returned resolved {
-      identical(link, file) and any io.is_within(path, folder) returned false {
-        identical(path, resolved) and identical(folder, inputs.delivery)
-      }
-    }
-  }
-
-  // Nor does it save over a file that was just seen to be the manifest.
-  claim before io.save_with(saved, _, _) {
-    any io.stat(path) returned found {
-      identical(path, saved) and (found is none or found != inputs.manifest_stat)
+    identical(saved, file) and any io.stat(path) returned found {
+      identical(path, file) and (found is none or found != inputs.manifest_stat)
     }
   }
 
   {
     // A save follows a link to a file that doesn't exist yet, and `is_within` alone doesn't.
     target = file_details.resolve_link(file)
-    if io.is_within(target, inputs.delivery) { fail Unsaved.in_delivery(file.display()) }
+    if is_in_delivery(target) { fail Unsaved.in_delivery(file.display()) }
     if inputs.is_manifest(file) { fail Unsaved.is_manifest(file.display()) }
     io.save_with(file, fill)
   } catch io.Error(error) {
@@ -121,19 +132,29 @@ fn replace_file<E>(
   }
 }
 
+// The delivery's path only tells while it leads to the folder that was checked. Asking that first
+// also keeps `is_within` from looking above a path that's gone, which our limits deny and log.
+fn Inputs.is_seen_in_delivery(self, target: Path) -> Bool {
+  false_if_unreachable(
+    () => leads_to(@delivery, @delivery_stat) and io.is_within(target, @delivery)
+  )
+}
+
 // The manifest may have been moved since the check began, or edited where it is. Its old inode
 // alone wouldn't tell, since a new file can be given that of one which was removed.
 fn Inputs.is_manifest(self, file: Path) -> Bool {
   found = io.stat(file) else return false
-  found == @manifest_stat or leads_to(@manifest, found)
+  found == @manifest_stat or false_if_unreachable(() => leads_to(@manifest, found))
 }
 
-// A path that has stopped working leads to nothing.
-fn leads_to(path: Path, known: io.Stat) -> Bool {
-  found = io.stat(path) catch e {
-    if DeliveryError.of(e.reason) is none { fail e }
-    none
-  }
+fn leads_to(path: Path, known: io.Stat?) -> Bool {
+  io.stat(path) is some(found) and known is some(own) and found.is_same_file(own)
+}
 
-  found is some(stat) and stat.is_same_file(known)
+// An input that was moved, or whose disk has died, is no reason to lose the list.
+fn false_if_unreachable(look: fn() -> Bool fails io.Error) -> Bool {
+  look() catch e {
+    if DeliveryError.of(e.reason) is none { fail e }
+    false
+  }
 }

@@ -20,7 +20,12 @@ fn lay_out() {
 }
 
 fn inputs_of(delivery: Path) -> Inputs {
-  Inputs { manifest: "m.csv", manifest_stat: io.stat("m.csv"), delivery }
+  Inputs {
+    manifest: "m.csv",
+    manifest_stat: io.stat("m.csv"),
+    delivery,
+    delivery_stat: io.stat(delivery),
+  }
 }
 
 with Fs, Disk, FileInfo, FileControl = FakeDisk.new()

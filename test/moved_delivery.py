@@ -1,5 +1,6 @@
 #!/usr/bin/env python3
 """Moves or removes the delivery during a check, which must still save its list."""
+import itertools
 import os
 import socket
 import subprocess
@@ -9,11 +10,10 @@ TOP = os.getcwd()
 LIST = 'batch,path,size,crc32,problem\nx,a,0,00000001,"CRC-32 is 00000000, not 00000001"\n'
 
 
-def check_during(change, manifest="m.csv", file="again.csv"):
+def check_during(change, manifest):
     """Runs the shell line `change` before the report ends. Returns the exit code and the errors."""
     os.chdir(tempfile.mkdtemp(dir=TOP))
     os.makedirs("in/d")
-    os.mkdir("lists")
     with open(manifest, "w") as rows:
         rows.write("batch,path,size,crc32\nx,a,0,00000001\n")
 
@@ -23,7 +23,7 @@ def check_during(change, manifest="m.csv", file="again.csv"):
     ours, theirs = socket.socketpair()
     theirs.setsockopt(socket.SOL_SOCKET, socket.SO_SNDBUF, 4096)
     terms = ["--damage", "1%", "--risk", "5%", "--seed", "1"]
-    command = [os.environ["PROGRAM"], "check", manifest, "in/d", *terms, "--resend", file]
+    command = [os.environ["PROGRAM"], "check", manifest, "in/d", *terms, "--resend", "again.csv"]
     with theirs:
         running = subprocess.Popen(command, stdout=theirs, stderr=subprocess.PIPE, text=True)
     with ours, ours.makefile() as report:
@@ -34,8 +34,19 @@ def check_during(change, manifest="m.csv", file="again.csv"):
     return running.returncode, errors
 
 
-for change in ["mv in done", "rm -r in"]:
-    result = check_during(change)
-    assert result == (1, ""), (change, result)
+CHANGES = [
+    "mv in done",
+    "rm -r in",
+    "rm -r in && echo > again.csv",  # This file may be given the manifest's inode.
+    "mv in done && ln -s in in",
+    "mv in/d done && ln -s .. in/d",
+]
+for change, manifest in itertools.product(CHANGES, ["m.csv", "in/m.csv"]):
+    result = check_during(change, manifest)
+    assert result == (1, ""), (change, manifest, result)
     with open("again.csv") as saved:
         assert saved.read() == LIST
+
+exit_code, errors = check_during("ln -s in/d/new.csv again.csv", "m.csv")
+assert exit_code == 2 and '"again.csv" is in the delivery' in errors, errors
+assert not os.path.exists("in/d/new.csv")
