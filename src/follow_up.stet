@@ -106,6 +106,9 @@ pub fn investigate(
     invariant are_among(found.failures, draw.batch.files)
 
     closer = unread_in.get(folder)?.first_items(effort.reads_per_folder) else []
+
+    // The first step spares the prover a long search for the second.
+    prove every file in closer { unread[survey.size..].has(file) }
     prove every file in closer { unread.has(file) }
     closer_failures = read_all(delivery, closer)
     found.reads += closer.size
