@@ -91,7 +91,8 @@ None.
   report, with exit code 2. So is the manifest, even by a hard link, one whose folder is missing or
   can't be written, and a folder, a pipe or a device other than /dev/null. The message names FILE.
 - A FILE that comes to be the manifest during a check is refused after the report. That's the file
-  at the manifest's path, or the one that was read, if it was moved and is unchanged.
+  at the manifest's path, or the one that was read, wherever it has been moved. With `--resend`, the
+  manifest stays open until the check ends.
 - Once the report has begun, the list is saved whatever becomes of the delivery's path or the
   manifest's. Before that, a check with `--resend` stops with exit code 2 if the delivery has gone.
 - The list is saved whole, after the last line of the report. If that fails, as on a full disk or

@@ -187,6 +187,10 @@ fn check(manifest_path: Path, delivery_path: Path, terms: Terms, options: CheckO
   if options.jobs is some(jobs) { cores.at_most(jobs) }
   delivery = io.Folder.open_to_read(delivery_path)
   manifest_stat = io.stat(manifest_path)
+
+  // While the manifest is open, no other file can be given its inode, and be refused as FILE.
+  needs_holding = options.resend is not none and manifest_stat?.kind == :file
+  _held: io.File? = if needs_holding { io.open(manifest_path) } else { none }
   inputs = resend.Inputs {
     manifest: manifest_path,
     manifest_stat,

@@ -1934,3 +1934,16 @@ test "a delivery that goes while its manifest is read is named, and FILE isn't" 
     expect running.stderr() == "spotcheck: \"in/d\": no such file or folder\n"
   })
 }
+
+test "a manifest that's moved to FILE and edited during a check isn't replaced" with scenarios {
+  with_tool(() => {
+    deliver_three_batches()
+    checked = run_during("check m.csv d {terms} --resend again.csv", "d/c", () => {
+      io.rename("m.csv", "again.csv")
+      io.append_lines("again.csv", "e,e/1,1,00000000\n")
+    })
+
+    expect checked.exit_code == 2 and checked.stderr == manifest_refusal("again.csv")
+    expect read_file("again.csv")?.ends_with("\ne,e/1,1,00000000\n") == true
+  })
+}

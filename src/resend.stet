@@ -116,7 +116,10 @@ fn replace_file<E>(
   // manifest.
   claim before io.save_with(saved, _, _) {
     identical(saved, file) and any io.stat(path) returned found {
-      identical(path, file) and (found is none or found != inputs.manifest_stat)
+      identical(path, file)
+        and not (found is some(stat)
+          and inputs.manifest_stat is some(own)
+          and stat.is_same_file(own))
     }
   }
 
@@ -140,11 +143,11 @@ fn Inputs.is_seen_in_delivery(self, target: Path) -> Bool {
   )
 }
 
-// The manifest may have been moved since the check began, or edited where it is. Its old inode
-// alone wouldn't tell, since a new file can be given that of one which was removed.
+// Since the check began, the manifest may have been moved, or an edited copy put in its place.
 fn Inputs.is_manifest(self, file: Path) -> Bool {
   found = io.stat(file) else return false
-  found == @manifest_stat or false_if_unreachable(() => leads_to(@manifest, found))
+  if @manifest_stat is some(own) and found.is_same_file(own) { return true }
+  false_if_unreachable(() => leads_to(@manifest, found))
 }
 
 fn leads_to(path: Path, known: io.Stat?) -> Bool {

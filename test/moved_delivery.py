@@ -37,7 +37,7 @@ def check_during(change, manifest):
 CHANGES = [
     "mv in done",
     "rm -r in",
-    "rm -r in && echo > again.csv",  # This file may be given the manifest's inode.
+    "rm -r in && echo > again.csv",  # This file mustn't be given the manifest's inode.
     "mv in done && ln -s in in",
     "mv in/d done && ln -s .. in/d",
 ]
