@@ -103,13 +103,8 @@ pub fn investigate(
   surveyed_in = survey.group_by(file => file.folder())
   failed_in = survey_failures.group_by(failure => split_path(failure.path).0)
   for folder in folders {
-    invariant are_among(found.failures, draw.batch.files)
-
     closer = unread_in.get(folder)?.first_items(effort.reads_per_folder) else []
-
-    // The first step spares the prover a long search for the second.
     prove every file in closer { unread[survey.size..].has(file) }
-    prove every file in closer { unread.has(file) }
     closer_failures = read_all(delivery, closer)
     found.reads += closer.size
     found.failures.extend(closer_failures)

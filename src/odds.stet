@@ -71,6 +71,8 @@ pub fn sample_size(files: Size, terms: Terms) -> Size {
   while enough - too_few > 1 {
     invariant too_few < enough <= files - damaged + 1
     invariant is_within_risk(files, damaged, enough, terms.risk)
+
+    // The smallest sample that's within the risk lies above `too_few`.
     invariant not is_within_risk(files, damaged, too_few, terms.risk)
 
     // Trying a sample far above the answer would be slow, so the search at most doubles.

@@ -26,7 +26,8 @@ def list_as_damaged(damaged):
 def higher_clusters(seed):
     result = check("--damage", "1%", "--risk", "5%", "--seed", str(seed))
     assert result.returncode == 1, result
-    line = r"^    CLUSTER below (\S+): (\d+) of (\d+) failed there, (\d+) of (\d+) failed elsewhere$"
+    share = r"(\d+) of (\d+) failed"
+    line = rf"^    CLUSTER below (\S+): {share} there, {share} elsewhere$"
     return re.findall(line, result.stdout, re.MULTILINE)
 
 

@@ -80,6 +80,8 @@ pub proof fn after_one_more_file(
   spec scaled = passing(files, damaged, sample, allowance) * (files - sample)
   passing_after_a_draw(files, damaged, sample, allowance + 1)
   when_exactly_can_fail(files, damaged, sample, allowance)
+
+  // One step for each claim: with the same allowance, and with one more.
   prove passing(files, damaged, sample + 1, allowance) <= scaled
   prove passing(files, damaged, sample + 1, allowance + 1) >= scaled
   draws_are_positive(files, sample)
