@@ -10,30 +10,41 @@ import server/scenarios {
 
 fn with_tool(scene: fn()) { scenarios.run(main, autostart: false, scene) }
 
-// The paths of a batch's pages, such as a/reel0/0.tif.
+// The paths of a batch's pages, such as a/reel1/1.tif.
 fn pages(batch: Str, reels: Int, pages_each: Int) -> List<Text> {
   var paths = List<Text>()
-  for reel in 0..reels {
-    for page in 0..pages_each { paths.push("{batch}/reel{reel}/{page}.tif") }
+  for reel in 1..=reels {
+    for page in 1..=pages_each { paths.push("{batch}/reel{reel}/{page}.tif") }
   }
 
   paths
 }
 
-// Writes the manifest m.csv and a sound delivery in d. Each file holds its own path, and belongs to
-// the batch that its top folder names.
-fn deliver(paths: [Text]) {
-  var rows = "batch,path,size,crc32\n"
+// Adds sound files to the delivery d, and their rows to the manifest m.csv. Unless a batch is
+// given, each file belongs to the one that its top folder names.
+fn deliver(paths: [Text], batch: Str? = none) {
+  var rows = read_file("m.csv") else "batch,path,size,crc32\n"
   for path in paths {
-    write_file("d/{path}", path)
-    rows.add("{path.cut('/').0},{path},{path.size},{Int(crc.crc32(0, path)).hex(8)}\n")
+    scan = scan_of(path)
+    write_file("d/{path}", scan)
+    names = "{csv_cell(batch else path.cut('/').0)},{csv_cell(path)}"
+    rows.add("{names},{scan.size},{crc.crc32(0, scan).hex(8)}\n")
   }
 
   write_file("m.csv", rows)
 }
 
+fn csv_cell(name: Str) -> Text {
+  if name.has(',') or name.has('"') { "\"{name.replace("\"", "\"\"")}\"" } else { name }
+}
+
+// What a sound file holds.
+fn scan_of(path: Str) -> Text { "page {path}" }
+
 // Changes a file's bytes, but not its size.
-fn damage(path: Str) { write_file("d/{path}", path.upper_ascii()) }
+fn damage(path: Str) { write_file("d/{path}", "Page {path}") }
+
+fn repair(path: Str) { write_file("d/{path}", scan_of(path)) }
 
 // Of 20 files, these terms sample 5.
 const terms = "--damage 50% --risk 2% --seed 1"
@@ -62,9 +73,9 @@ test "select lists each sample, and a stricter one begins with the same files" w
   with_tool(() => {
     deliver(pages("a", 1, 6))
     expect run_command("select m.csv --damage 50% --risk 20% --seed 1")
-      == CommandResult { stdout: "batch,path\na,a/reel0/4.tif\na,a/reel0/2.tif\n" }
+      == CommandResult { stdout: "batch,path\na,a/reel1/2.tif\na,a/reel1/5.tif\n" }
     expect run_command("select m.csv --damage 50% --risk 5% --seed 1")
-      == CommandResult { stdout: "batch,path\na,a/reel0/4.tif\na,a/reel0/2.tif\na,a/reel0/1.tif\n" }
+      == CommandResult { stdout: "batch,path\na,a/reel1/2.tif\na,a/reel1/5.tif\na,a/reel1/6.tif\n" }
   })
 }
 
@@ -147,18 +158,18 @@ test "a sampled file that can't be read is a failure, and isn't replaced" with s
 test "any wrong name or size rejects its batch, with no sample read" with scenarios {
   with_tool(() => {
     deliver(pages("a", 2, 10) + pages("b", 1, 1))
-    remove_file("d/a/reel1/3.tif")
-    write_file("d/a/reel1/1.tif", "")
-    write_file("d/a/reel0/9.tif", "too long for this page")
+    remove_file("d/a/reel2/4.tif")
+    write_file("d/a/reel2/2.tif", "")
+    write_file("d/a/reel1/10.tif", "too long for this very page")
     checked = run_check()
     expect checked.exit_code == 1
     expect checked.stdout.ends_with("""
       REJECTED a (20 files): 3 files failed on name or size
-        1 file failed in a/reel0/
-          a/reel0/9.tif: size is 22, not 13
-        2 files failed in a/reel1/
-          a/reel1/1.tif: size is 0, not 13
-          a/reel1/3.tif: missing
+        1 file failed in a/reel1/
+          a/reel1/10.tif: size is 27, not 19
+        2 files failed in a/reel2/
+          a/reel2/2.tif: size is 0, not 18
+          a/reel2/4.tif: missing
         Follow-up reads, which aren't part of the odds: 0 of 17 failed
       ACCEPTED b (1 file): the sample of 1 passed
 
@@ -231,8 +242,8 @@ test "a name in a folder that can't be listed isn't confirmed, and rejects its b
 // Batch a is sound, b has a damaged file, and c has one of the wrong size. Every file is sampled.
 fn deliver_three_batches() {
   deliver(pages("a", 1, 2) + pages("b", 1, 2) + pages("c", 1, 2))
-  damage("b/reel0/1.tif")  // The seed draws this first.
-  write_file("d/c/reel0/0.tif", "")
+  damage("b/reel1/1.tif")  // The seed draws this first.
+  write_file("d/c/reel1/1.tif", "")
 }
 
 test "batches that are read side by side give the same report as one at a time" with scenarios {
@@ -420,7 +431,7 @@ test "a delivery that isn't there gets no verdict" with scenarios {
 // Four reels of 25 pages, of which the second is ruined.
 fn deliver_with_ruined_reel() {
   deliver(pages("a", 4, 25))
-  for page in 0..25 { damage("a/reel1/{page}.tif") }
+  for page in 1..=25 { damage("a/reel2/{page}.tif") }
 }
 
 test "follow-up reads find a ruined folder" with scenarios {
@@ -428,8 +439,8 @@ test "follow-up reads find a ruined folder" with scenarios {
     deliver_with_ruined_reel()
     expect run_check().stdout.contains("""
         Follow-up reads, which aren't part of the odds: 24 of 48 failed
-          CLUSTER in a/reel1/: 24 of 24 failed there, 0 of 24 failed elsewhere
-          24 files failed in a/reel1/
+          CLUSTER in a/reel2/: 24 of 24 failed there, 0 of 24 failed elsewhere
+          24 files failed in a/reel2/
       """)
   })
 }
@@ -466,7 +477,7 @@ test "a follow-up reads 30 files in each of 10 folders, unless it's told otherwi
 test "follow-up reads change no verdict and no odds" with scenarios {
   with_tool(() => {
     deliver_with_ruined_reel()
-    seed = each(1..=8)
+    seed = each(1..=16)
     command = "check m.csv d --damage 50% --risk 20% --seed {seed} --follow-up"
     without = run_command("{command} 0")
     thorough = run_command("{command} {each(1, 1000)}")
@@ -478,12 +489,12 @@ test "follow-up reads change no verdict and no odds" with scenarios {
   })
 }
 
-// Checks a delivery of one file again and again, and rewrites that file one file operation later
-// each time. Returns what went wrong with it, or "accepted", leaving out repeats in a row.
+// Checks a delivery of the one file a/1 again and again, and rewrites that file one file operation
+// later each time. Returns what went wrong with it, or "accepted", leaving out repeats in a row.
 fn outcomes_of_rewriting(contents: Str) -> List<Text> {
   var outcomes = List<Text>()
   for operation in 1..100 {
-    deliver(["a/1"])
+    repair("a/1")
     (checked, rewritten) = sim.pause_at_file_operation(
       operation,
       1m,
@@ -506,12 +517,13 @@ fn outcomes_of_rewriting(contents: Str) -> List<Text> {
 
 test "a file that changes while it's read is a failure" with scenarios {
   with_tool(() => {
+    deliver(["a/1"])
     changed = "can't be read: it has changed since it was read"
 
     // These bytes are the same as the old ones, so only the change itself can fail the file.
-    expect outcomes_of_rewriting("a/1") == ["accepted", changed, "accepted"]
-    expect outcomes_of_rewriting("a/1 and more") == ["size is 12, not 3", changed, "accepted"]
-    expect outcomes_of_rewriting("a") == ["size is 1, not 3", changed, "accepted"]
+    expect outcomes_of_rewriting("page a/1") == ["accepted", changed, "accepted"]
+    expect outcomes_of_rewriting("page a/1 and more") == ["size is 17, not 8", changed, "accepted"]
+    expect outcomes_of_rewriting("a") == ["size is 1, not 8", changed, "accepted"]
   })
 }
 
@@ -583,28 +595,9 @@ test "no name can forge a line, wherever it's printed" with scenarios {
   })
 }
 
-// Adds a batch to the manifest and the delivery. Its pages hold lines such as "courier 1 3".
-fn deliver_newspaper(title: Str, reels: Int, pages_each: Int) {
-  var rows = read_file("m.csv") else "batch,path,size,crc32\n"
-  for reel in 1..=reels {
-    for page in 1..=pages_each {
-      path = "{title}/reel{reel}/{page}.tif"
-      scan = "{title} {reel} {page}\n"
-      write_file("d/{path}", scan)
-      rows.add("{title},{path},{scan.size},{Int(crc.crc32(0, scan)).hex(8)}\n")
-    }
-  }
-
-  write_file("m.csv", rows)
-}
-
-fn deliver_newspapers(titles: [Text]) {
-  for title in titles { deliver_newspaper(title, reels: 2, pages_each: 3) }
-}
-
 test "the risk is for each batch, and isn't shared among them" with scenarios {
   with_tool(() => {
-    deliver_newspapers(["courier", "gazette"])
+    deliver(pages("courier", 2, 3) + pages("gazette", 2, 3))
     command = "check m.csv d --damage 30% --risk 10% --seed 2027 --jobs 1"
     expect run_command(command) == CommandResult {
       stdout: """
@@ -625,8 +618,8 @@ test "the risk is for each batch, and isn't shared among them" with scenarios {
 
 test "one failure rejects a batch" with scenarios {
   with_tool(() => {
-    deliver_newspapers(["courier", "gazette"])
-    write_file("d/gazette/reel2/1.tif", "GAZETTE 2 1\n")
+    deliver(pages("courier", 2, 3) + pages("gazette", 2, 3))
+    damage("gazette/reel2/1.tif")
     command = "check m.csv d --damage 0% --risk 0% --seed 2027 --follow-up 0"
     expect run_command(command) == CommandResult {
       exit_code: 1,
@@ -636,7 +629,7 @@ test "one failure rejects a batch" with scenarios {
 
         ACCEPTED courier (6 files): the sample of 6 passed
         REJECTED gazette (6 files): the sample of 6 failed at read 4
-          gazette/reel2/1.tif: CRC-32 is ce9e12d3, not acf89973
+          gazette/reel2/1.tif: CRC-32 is d969cb0a, not 27bf3570
 
         Batches: 1 accepted, 1 rejected
         Unlisted names: 0
@@ -650,7 +643,7 @@ test "one failure rejects a batch" with scenarios {
 
 test "wrong sizes don't steer the follow-up" with scenarios {
   with_tool(() => {
-    deliver_newspapers(["courier"])
+    deliver(pages("courier", 2, 3))
     for page in 1..=2 { write_file("d/courier/reel2/{page}.tif", "c\n") }
     command = "check m.csv d --damage 30% --risk 10% --seed 2027"
     expect run_command(command) == CommandResult {
@@ -661,8 +654,8 @@ test "wrong sizes don't steer the follow-up" with scenarios {
 
         REJECTED courier (6 files): 2 files failed on name or size
           2 files failed in courier/reel2/
-            courier/reel2/1.tif: size is 2, not 12
-            courier/reel2/2.tif: size is 2, not 12
+            courier/reel2/1.tif: size is 2, not 24
+            courier/reel2/2.tif: size is 2, not 24
           Follow-up reads, which aren't part of the odds: 0 of 4 failed
 
         Batches: 0 accepted, 1 rejected
@@ -677,19 +670,7 @@ test "wrong sizes don't steer the follow-up" with scenarios {
 
 test "an unlisted name beside a batch's files doesn't reject it" with scenarios {
   with_tool(() => {
-    write_file(
-      "m.csv",
-      """
-        batch,path,size,crc32
-        courier,courier/reel1/1.tif,12,ee53d372
-        courier,courier/reel1/2.tif,12,c57e80b1
-        courier,courier/reel1/3.tif,12,dc65b1f0
-        """,
-    )
-    for page in 1..=3 {
-      write_file("d/courier/reel1/{page}.tif", "courier 1 {page}\n")
-    }
-
+    deliver(pages("courier", 1, 3))
     write_file("d/courier/reel1/Thumbs.db", "x")
     command = "check m.csv d --damage 50% --risk 10% --seed 2027"
     expect run_command(command) == CommandResult {
@@ -756,18 +737,12 @@ test "select keeps a name that a spreadsheet would run" with scenarios {
   })
 }
 
-fn damage_scan(title: Str, reel: Int, page: Int) {
-  write_file("d/{title}/reel{reel}/{page}.tif", "{title.upper_ascii()} {reel} {page}\n")
-}
-
 const tolerant = "--damage 30% --risk 10% --tolerate 10% --supplier-risk 10%"
 
 test "with a tolerance, plan prints each batch's allowance" with scenarios {
   with_tool(() => {
-    deliver_newspaper("courier", reels: 1, pages_each: 5)
-    deliver_newspaper("gazette", reels: 2, pages_each: 5)
-    deliver_newspaper("herald", reels: 1, pages_each: 19)
-    deliver_newspaper("mercury", reels: 6, pages_each: 7)
+    deliver(pages("courier", 1, 5) + pages("gazette", 2, 5))
+    deliver(pages("herald", 1, 19) + pages("mercury", 6, 7))
     expect run_command("plan m.csv {tolerant}") == CommandResult {
       stdout: """
         courier: sample 3 of 5 files, allow 0 to fail
@@ -783,7 +758,7 @@ test "with a tolerance, plan prints each batch's allowance" with scenarios {
 
 test "with a tolerance, select lists the whole sample" with scenarios {
   with_tool(() => {
-    deliver_newspaper("gazette", reels: 2, pages_each: 5)
+    deliver(pages("gazette", 2, 5))
     expect run_command("select m.csv {tolerant} --seed 2027") == CommandResult {
       stdout: """
         batch,path
@@ -803,10 +778,9 @@ test "with a tolerance, select lists the whole sample" with scenarios {
 
 test "a failed file in an accepted batch exits with 4, even with an unlisted name" with scenarios {
   with_tool(() => {
-    deliver_newspaper("courier", reels: 2, pages_each: 5)
-    deliver_newspaper("gazette", reels: 2, pages_each: 5)
-    damage_scan("courier", 1, 3)
-    damage_scan("gazette", 2, 4)
+    deliver(pages("courier", 2, 5) + pages("gazette", 2, 5))
+    damage("courier/reel1/3.tif")
+    damage("gazette/reel2/4.tif")
     write_file("d/courier/reel1/Thumbs.db", "x")
     expect run_command("check m.csv d {tolerant} --seed 2027 --follow-up 0") == CommandResult {
       exit_code: 4,
@@ -817,7 +791,7 @@ test "a failed file in an accepted batch exits with 4, even with an unlisted nam
 
         ACCEPTED courier (10 files): 0 of 7 failed, and the sample of 8 allows 1
         ACCEPTED gazette (10 files): 1 of 8 failed, and the sample of 8 allows 1
-          gazette/reel2/4.tif: CRC-32 is b3e9e696, not d18f6d36
+          gazette/reel2/4.tif: CRC-32 is 1189447a, not ef5fba00
         UNLISTED courier/reel1/Thumbs.db
 
         Batches: 2 accepted, 0 rejected
@@ -833,8 +807,8 @@ test "a failed file in an accepted batch exits with 4, even with an unlisted nam
 test "failures over the allowance reject a batch, and all of them steer the follow-up"
     with scenarios {
   with_tool(() => {
-    deliver_newspaper("herald", reels: 3, pages_each: 10)
-    for (reel, page) in [(1, 4), (2, 4), (2, 5)] { damage_scan("herald", reel, page) }
+    deliver(pages("herald", 3, 10))
+    for (reel, page) in [(1, 4), (2, 4), (2, 5)] { damage("herald/reel{reel}/{page}.tif") }
     expect run_command("check m.csv d {tolerant} --seed 2027 --follow-up 2 --folders 1")
       == CommandResult {
         exit_code: 1,
@@ -844,9 +818,9 @@ test "failures over the allowance reject a batch, and all of them steer the foll
           With the right names and sizes, one with 10% or less is rejected at most 10% of the time.
 
           REJECTED herald (30 files): 3 of 4 failed, and the sample of 14 allows 2
-            herald/reel1/4.tif: CRC-32 is 3b8a959f, not 41ddc5c7
-            herald/reel2/4.tif: CRC-32 is 293f3a71, not 53686a29
-            herald/reel2/5.tif: CRC-32 is 30240b30, not 4a735b68
+            herald/reel1/4.tif: CRC-32 is 72b4b729, not 7051bbb1
+            herald/reel2/4.tif: CRC-32 is 435cadb4, not 41b9a12c
+            herald/reel2/5.tif: CRC-32 is 7e3c8404, not 7cd9889c
             Follow-up reads, which aren't part of the odds: 0 of 16 failed
               No clear cluster in herald/reel2/: 0 of 7 failed there, 0 of 9 failed elsewhere
               Not followed up: 1 more folder with a failure (see --folders)
@@ -864,8 +838,8 @@ test "failures over the allowance reject a batch, and all of them steer the foll
 
 test "an accepted batch with a failure is followed up, and its verdict stands" with scenarios {
   with_tool(() => {
-    deliver_newspaper("mercury", reels: 5, pages_each: 8)
-    for page in 1..=8 { damage_scan("mercury", 1, page) }
+    deliver(pages("mercury", 5, 8))
+    for page in 1..=8 { damage("mercury/reel1/{page}.tif") }
     expect run_command("check m.csv d {tolerant} --seed 2027") == CommandResult {
       exit_code: 4,
       stdout: """
@@ -874,17 +848,17 @@ test "an accepted batch with a failure is followed up, and its verdict stands" w
         With the right names and sizes, one with 10% or less is rejected at most 10% of the time.
 
         ACCEPTED mercury (40 files): 2 of 17 failed, and the sample of 18 allows 3
-          mercury/reel1/4.tif: CRC-32 is 40111ca1, not 22779701
-          mercury/reel1/8.tif: CRC-32 is eca453ad, not 8ec2d80d
+          mercury/reel1/4.tif: CRC-32 is 8cd93b90, not 720fc5ea
+          mercury/reel1/8.tif: CRC-32 is 4929d691, not b7ff28eb
           Follow-up reads, which aren't part of the odds: 6 of 23 failed
             CLUSTER in mercury/reel1/: 6 of 6 failed there, 0 of 17 failed elsewhere
             6 files failed in mercury/reel1/
-              mercury/reel1/1.tif: CRC-32 is 3d66e8e4, not 5f006344
-              mercury/reel1/2.tif: CRC-32 is 164bbb27, not 742d3087
-              mercury/reel1/3.tif: CRC-32 is 0f508a66, not 6d3601c6
-              mercury/reel1/5.tif: CRC-32 is 590a2de0, not 3b6ca640
-              mercury/reel1/6.tif: CRC-32 is 72277e23, not 1041f583
-              mercury/reel1/7.tif: CRC-32 is 6b3c4f62, not 095ac4c2
+              mercury/reel1/1.tif: CRC-32 is 4439b4e0, not baef4a9a
+              mercury/reel1/2.tif: CRC-32 is 0399ce30, not fd4f304a
+              mercury/reel1/3.tif: CRC-32 is 3ef9e780, not c02f19fa
+              mercury/reel1/5.tif: CRC-32 is b1b91220, not 4f6fec5a
+              mercury/reel1/6.tif: CRC-32 is f61968f0, not 08cf968a
+              mercury/reel1/7.tif: CRC-32 is cb794140, not 35afbf3a
 
         Batches: 1 accepted, 0 rejected
         Failed files in accepted batches: 8
@@ -898,8 +872,7 @@ test "an accepted batch with a failure is followed up, and its verdict stands" w
 
 test "no allowance covers a missing file" with scenarios {
   with_tool(() => {
-    deliver_newspaper("courier", reels: 2, pages_each: 5)
-    deliver_newspaper("gazette", reels: 2, pages_each: 5)
+    deliver(pages("courier", 2, 5) + pages("gazette", 2, 5))
     remove_file("d/gazette/reel1/4.tif")
     expect run_command("check m.csv d {tolerant} --seed 2027") == CommandResult {
       exit_code: 1,
@@ -942,7 +915,7 @@ fn each_command() -> Str {
 
 test "a bad tolerance is refused, and the option at fault is named" with scenarios {
   with_tool(() => {
-    deliver_newspaper("courier", reels: 1, pages_each: 5)
+    deliver(pages("courier", 1, 5))
     (options, message) = bad_tolerances[each(0..bad_tolerances.size)]
     refused = run_command("{each_command()} --damage 30% --risk 10% {options}")
     expect refused is CommandResult { exit_code: 2, stdout: "", .. }
@@ -953,9 +926,7 @@ test "a bad tolerance is refused, and the option at fault is named" with scenari
 test "rates that are too close print nothing, and name the first batch that they're too close for"
     with scenarios {
   with_tool(() => {
-    deliver_newspaper("courier", reels: 1, pages_each: 5)
-    deliver_newspaper("mercury", reels: 6, pages_each: 10)
-    deliver_newspaper("herald", reels: 7, pages_each: 10)
+    deliver(pages("courier", 1, 5) + pages("mercury", 6, 10) + pages("herald", 7, 10))
     expect run_command("{each_command()} --damage 90% --risk 5% --tolerate 85% --supplier-risk 0%")
       == CommandResult {
         exit_code: 2,
@@ -1060,20 +1031,6 @@ test "no name can forge a line under an accepted batch, or when the rates are to
   })
 }
 
-// Adds a batch to the manifest and the delivery. Each file holds "page" and its own path.
-fn deliver_pages(batch_cell: Str, paths: [Text]) {
-  var rows = read_file("m.csv") else "batch,path,size,crc32\n"
-  for path in paths {
-    scan = "page {path}"
-    write_file("d/{path}", scan)
-    rows.add("{batch_cell},\"{path}\",{scan.size},{crc.crc32(0, scan).hex(8)}\n")
-  }
-
-  write_file("m.csv", rows)
-}
-
-fn damage_page(path: Str) { write_file("d/{path}", "Page {path}") }
-
 const list_header = "batch,path,size,crc32,problem\n"
 
 // This is longer than the lists that replace it.
@@ -1081,12 +1038,9 @@ const older_list = list_header + "old,old/0.tif,1,00000000,missing\n".repeat(12)
 
 test "the list has the failed files, and what comes back can be checked against it" with scenarios {
   with_tool(() => {
-    for title in ["herald", "courier", "gazette"] {
-      deliver_pages(title, List.filled_by(6, at => "{title}/reel{1 + at / 3}/{1 + at % 3}.tif"))
-    }
-
+    deliver(pages("herald", 2, 3) + pages("courier", 2, 3) + pages("gazette", 2, 3))
     for path in ["herald/reel1/1.tif", "gazette/reel2/2.tif", "gazette/reel2/3.tif"] {
-      damage_page(path)
+      damage(path)
     }
 
     write_file("d/herald/reel1/3.tif", "page")
@@ -1149,7 +1103,7 @@ test "the list has the failed files, and what comes back can be checked against 
       "gazette/reel2/2.tif", "gazette/reel2/3.tif", "herald/reel1/1.tif", "herald/reel1/3.tif",
       "herald/reel2/1.tif",
     ] {
-      write_file("back/{path}", "page {path}")
+      write_file("back/{path}", scan_of(path))
     }
 
     expect run_command("check again.csv back --damage 0% --risk 0% --seed 2027") == CommandResult {
@@ -1172,8 +1126,8 @@ test "the list has the failed files, and what comes back can be checked against 
 test "an accepted batch's failures replace an older list, with their names quoted" with scenarios {
   with_tool(() => {
     paths = List.filled_by(20, at => "écho/reel {1 + at / 10}, a/{at % 10}.tif")
-    deliver_pages(`"Écho, ""soir"""`, paths)
-    for page in [4, 6] { damage_page("écho/reel 2, a/{page}.tif") }
+    deliver(paths, batch: `Écho, "soir"`)
+    for page in [4, 6] { damage("écho/reel 2, a/{page}.tif") }
     write_file("lists/again.csv", older_list)
     options = "--damage 30% --risk 10% --tolerate 10% --supplier-risk 20% --seed 2027"
     expect run_command("check m.csv d {options} --resend lists/again.csv") == CommandResult {
@@ -1220,7 +1174,7 @@ test "an accepted batch's failures replace an older list, with their names quote
 test "if nothing failed, the list has its first line alone, even with an unlisted name"
     with scenarios {
   with_tool(() => {
-    deliver_pages("courier", ["courier/1.tif", "courier/2.tif", "courier/3.tif"])
+    deliver(["courier/1.tif", "courier/2.tif", "courier/3.tif"])
     write_file("d/courier/Thumbs.db", "x")
     write_file("again.csv", older_list)
     expect run_command("check m.csv d --damage 30% --risk 10% --seed 2027 --resend again.csv")
@@ -1248,8 +1202,8 @@ test "if nothing failed, the list has its first line alone, even with an unliste
 
 test "a list whose folder doesn't exist is refused before any of the report" with scenarios {
   with_tool(() => {
-    deliver_pages("courier", ["courier/1.tif", "courier/2.tif", "courier/3.tif"])
-    damage_page("courier/2.tif")
+    deliver(["courier/1.tif", "courier/2.tif", "courier/3.tif"])
+    damage("courier/2.tif")
     expect run_command(
       "check m.csv d --damage 30% --risk 10% --seed 2027 --resend nowhere/again.csv"
     )
@@ -1269,13 +1223,13 @@ test "a list in the delivery is refused before any of the report" with scenarios
       stderr: "spotcheck: can't save the list: \"{file}\" is in the delivery, which a check never changes\n",
     }
 
-    expect read_file("d/again.csv") is none and read_file("d/a/1") == "a/1"
+    expect read_file("d/again.csv") is none and read_file("d/a/1") == scan_of("a/1")
   })
 }
 
 const list_of_three_batches = list_header
-  + "b,b/reel0/1.tif,13,ca6db782,\"CRC-32 is 5df2d20f, not ca6db782\"\n"
-  + "c,c/reel0/0.tif,13,2a9b47b7,\"size is 0, not 13\"\n"
+  + "b,b/reel1/1.tif,18,413bcbbe,\"CRC-32 is 1c7d738e, not 413bcbbe\"\n"
+  + "c,c/reel1/1.tif,18,9cad123b,\"size is 0, not 18\"\n"
 
 fn every_file() -> Map<Text, List<u8>> {
   var files = Map<Text, List<u8>>()
@@ -1285,7 +1239,7 @@ fn every_file() -> Map<Text, List<u8>> {
 
 test "a check that stops for another reason changes no file" with scenarios {
   with_tool(() => {
-    deliver_newspaper("mercury", reels: 6, pages_each: 10)
+    deliver(pages("mercury", 6, 10))
     write_file("bad.csv", "batch,path,size,crc32\na,1,big,00000000\n")
     write_file("again.csv", older_list)
     arguments = each(
@@ -1430,12 +1384,12 @@ test "a second round's list takes a new name" with scenarios {
   with_tool(() => {
     deliver_three_batches()
     _ = run_check("--resend again.csv")
-    write_file("back/b/reel0/1.tif", "b/reel0/1.tif")
+    write_file("back/b/reel1/1.tif", scan_of("b/reel1/1.tif"))
     expect run_command("check again.csv back {terms} --resend again.csv")
       == CommandResult { exit_code: 2, stderr: manifest_refusal("again.csv") }
     expect run_command("check again.csv back {terms} --resend again2.csv").exit_code == 1
     expect read_file("again.csv") == list_of_three_batches
-    expect read_file("again2.csv") == list_header + "c,c/reel0/0.tif,13,2a9b47b7,missing\n"
+    expect read_file("again2.csv") == list_header + "c,c/reel1/1.tif,18,9cad123b,missing\n"
   })
 }
 
@@ -1593,7 +1547,7 @@ test "a rejection advises a new seed, since the old one would accept a false rep
 
     // Only the 6 files on the list are mended, and 14 are left damaged.
     list = read_file("again.csv") else panic("the check saved it")
-    for path in paths.filter(path => list.contains(path)) { write_file("d/{path}", path) }
+    for path in paths.filter(path => list.contains(path)) { repair(path) }
     expect run_check().exit_code == 0
     expect run_command("check m.csv d --damage 50% --risk 2% --seed 2").exit_code == 1
   })
@@ -1622,8 +1576,8 @@ fn issues_in(folder: Str, issues: Int, pages_each: Int) -> List<Text> {
 
 test "a ruined reel is named, though its pages lie in small issue folders" with scenarios {
   with_tool(() => {
-    for reel in 1..=3 { deliver_pages("gazette", issues_in("g/reel{reel}", 3, 2)) }
-    for path in issues_in("g/reel2", 3, 2) { damage_page(path) }
+    for reel in 1..=3 { deliver(issues_in("g/reel{reel}", 3, 2), batch: "gazette") }
+    for path in issues_in("g/reel2", 3, 2) { damage(path) }
     command = "check m.csv d --damage 30% --risk 10% --follow-up 12 --seed 2045"
     expect run_command(command) == CommandResult {
       exit_code: 1,
@@ -1655,8 +1609,8 @@ test "a ruined reel is named, though its pages lie in small issue folders" with 
 
 test "a higher folder that's no cluster gets no line" with scenarios {
   with_tool(() => {
-    for reel in 1..=4 { deliver_pages("gazette", issues_in("g/reel{reel}", 3, 3)) }
-    for page in ["issue1/1", "issue2/3", "issue3/2"] { damage_page("g/reel2/{page}.tif") }
+    for reel in 1..=4 { deliver(issues_in("g/reel{reel}", 3, 3), batch: "gazette") }
+    for page in ["issue1/1", "issue2/3", "issue3/2"] { damage("g/reel2/{page}.tif") }
     command = "check m.csv d {tolerant} --follow-up 12 --folders 0 --seed 2048"
     expect run_command(command) == CommandResult {
       exit_code: 4,
@@ -1687,11 +1641,11 @@ test "a higher folder that's no cluster gets no line" with scenarios {
 test "one cluster may lie below another, and --folders limits neither" with scenarios {
   with_tool(() => {
     for reel in ["am/reel1", "am/reel2", "pm/reel1", "pm/reel2"] {
-      deliver_pages("gazette", issues_in("{reel}/tif", 2, 4))
+      deliver(issues_in("{reel}/tif", 2, 4), batch: "gazette")
     }
 
-    deliver_pages("gazette", ["pm/reel1/tif/target.tif"])
-    for path in issues_in("pm/reel1/tif", 2, 4) + ["pm/reel1/tif/target.tif"] { damage_page(path) }
+    deliver(["pm/reel1/tif/target.tif"], batch: "gazette")
+    for path in issues_in("pm/reel1/tif", 2, 4) + ["pm/reel1/tif/target.tif"] { damage(path) }
     command = "check m.csv d --damage 30% --risk 10% --folders 0 --seed 2027"
     expect run_command(command) == CommandResult {
       exit_code: 1,
@@ -1763,8 +1717,8 @@ fn manifest_refusal(file: Str) -> Text {
 
 test "a list that would replace the manifest is refused before any of the report" with scenarios {
   with_tool(() => {
-    deliver_pages("gazette", ["g/1.tif", "g/2.tif", "g/3.tif"])
-    damage_page("g/2.tif")
+    deliver(["g/1.tif", "g/2.tif", "g/3.tif"], batch: "gazette")
+    damage("g/2.tif")
     expect run_command("check m.csv d --damage 30% --risk 10% --seed 2027 --resend ./m.csv")
       == CommandResult { exit_code: 2, stderr: manifest_refusal("./m.csv") }
     expect run_command("plan m.csv --damage 30% --risk 10%")
@@ -1874,7 +1828,7 @@ test "the list is saved, whatever becomes of the delivery's path" with scenarios
     deliver_in_tray()
     (manifest, fate) = (each("m.csv", "in/m.csv"), each(Fate.all))
     command = "check {manifest} in/d {terms} --resend lists/again.csv"
-    checked = run_during(command, "in/d/c/reel0/1.tif", () => befall(fate))
+    checked = run_during(command, "in/d/c/reel1/2.tif", () => befall(fate))
     expect checked.exit_code == 1 and checked.stderr == ""
     expect read_file("lists/again.csv") == list_by_hand(checked.stdout)
   })
