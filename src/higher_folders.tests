@@ -67,3 +67,7 @@ test higher_of {
   "g/1 g/2 g-x/1 g-x/2"       => ["g", "g-x"]
   "g/1/a g/1/b g/2 g-/a g-/b" => ["g", "g-", "g/1"]
 }
+
+test "a folder whose name only begins the same isn't below it" {
+  expect count_below("a", ["a-b/1", "a.tif", "a/1", "a/b/1", "a0/1"]) == 2
+}

@@ -116,6 +116,10 @@ test "a lone CR or a quote that can hide no row is refused for what it is" {
   expect parse_rows("b,5\",1,00000000\nb,6\",1,00000000\n") fails Invalid.bad_csv(2, :bare_quote)
 }
 
+test "a lone CR at the very end is accepted" {
+  expect parse_rows("b,x,1,00000000\r") == parse_rows("b,x,1,00000000\n")
+}
+
 // A line as it may be typed: how its cell in one column is quoted, and how the line ends.
 type Quoting = bare | quoted | ditto | unclosed | unopened
 

@@ -203,6 +203,88 @@ test "one cluster may lie below another, and --folders limits neither" with scen
   })
 }
 
+test "one folder can be a cluster both by its own files and by all that are below it"
+    with scenarios {
+  with_tool(() => {
+    ruined = pages("g", 1, 8) + ["g/reel1/a/1.tif", "g/reel1/b/1.tif"]
+    deliver(ruined + List.filled_by(14, at => "g/reel2/{1 + at}.tif"), batch: "gazette")
+    for path in ruined { damage(path) }
+    command = "check m.csv d --damage 30% --risk 10% --folders 1 --seed 2027"
+    expect run_command(command) == CommandResult {
+      exit_code: 1,
+      stdout: """
+        Seed: 2027
+        A batch with 30% or more of its files damaged is accepted at most 10% of the time.
+
+        REJECTED gazette (24 files): the sample of 6 failed at read 3
+          g/reel1/3.tif: CRC-32 is 7b9293fd, not 26d42bcd
+          Follow-up reads, which aren't part of the odds: 9 of 21 failed
+            CLUSTER below g/reel1/: 9 of 9 failed there, 0 of 12 failed elsewhere
+            CLUSTER in g/reel1/: 7 of 7 failed there, 2 of 14 failed elsewhere
+            Not followed up: 2 more folders with a failure (see --folders)
+            7 files failed in g/reel1/
+              g/reel1/1.tif: CRC-32 is 0152c09d, not 5c1478ad
+              g/reel1/2.tif: CRC-32 is 46f2ba4d, not 1bb4027d
+              g/reel1/4.tif: CRC-32 is c9b24fed, not 94f4f7dd
+              g/reel1/5.tif: CRC-32 is f4d2665d, not a994de6d
+              g/reel1/6.tif: CRC-32 is b3721c8d, not ee34a4bd
+              g/reel1/7.tif: CRC-32 is 8e12353d, not d3548d0d
+              g/reel1/8.tif: CRC-32 is 0c42a2ec, not 51041adc
+            1 file failed in g/reel1/a/
+              g/reel1/a/1.tif: CRC-32 is 6f47cb78, not 75bb9b73
+            1 file failed in g/reel1/b/
+              g/reel1/b/1.tif: CRC-32 is 5eafd1e5, not 445381ee
+
+        Batches: 0 accepted, 1 rejected
+        Unlisted names: 0
+        Files read: 3 for samples, 21 for follow-up
+        After a repair, check a rejected batch with its full manifest and a new seed.
+
+        """,
+    }
+  })
+}
+
+test "reel10 isn't counted as part of reel1" with scenarios {
+  with_tool(() => {
+    for reel in [1, 10, 2] {
+      paths = List.filled_by(6, at => "g/reel{reel}/{["a", "b"][at / 3]}/{1 + at % 3}.tif")
+      deliver(paths, batch: "gazette")
+      if reel == 1 {
+        for path in paths { damage(path) }
+      }
+    }
+
+    command = "check m.csv d --damage 30% --risk 10% --folders 0 --seed 2027"
+    expect run_command(command) == CommandResult {
+      exit_code: 1,
+      stdout: """
+        Seed: 2027
+        A batch with 30% or more of its files damaged is accepted at most 10% of the time.
+
+        REJECTED gazette (18 files): the sample of 5 failed at read 1
+          g/reel1/a/3.tif: CRC-32 is 15879818, not 0f7bc813
+          Follow-up reads, which aren't part of the odds: 5 of 17 failed
+            CLUSTER below g/reel1/: 5 of 5 failed there, 0 of 12 failed elsewhere
+            Not followed up: 2 more folders with a failure (see --folders)
+            2 files failed in g/reel1/a/
+              g/reel1/a/1.tif: CRC-32 is 6f47cb78, not 75bb9b73
+              g/reel1/a/2.tif: CRC-32 is 28e7b1a8, not 321be1a3
+            3 files failed in g/reel1/b/
+              g/reel1/b/1.tif: CRC-32 is 5eafd1e5, not 445381ee
+              g/reel1/b/2.tif: CRC-32 is 190fab35, not 03f3fb3e
+              g/reel1/b/3.tif: CRC-32 is 246f8285, not 3e93d28e
+
+        Batches: 0 accepted, 1 rejected
+        Unlisted names: 0
+        Files read: 1 for samples, 17 for follow-up
+        After a repair, check a rejected batch with its full manifest and a new seed.
+
+        """,
+    }
+  })
+}
+
 // How many subfolders each folder has, at each level of a tree.
 type Branches = Int where 2 <= it <= 3
 type Levels = List<Branches> where 1 <= it.size <= 3

@@ -1,5 +1,5 @@
 // Manifests that are refused, and those that only look as if they should be.
-import server/scenarios { CommandResult, run_command, write_file }
+import server/scenarios { CommandResult, read_file, run_command, write_file }
 import ./helpers { deliver, each_command, with_tool }
 
 test "bad terms and bad manifests exit with 2" with scenarios {
@@ -15,6 +15,29 @@ test "bad terms and bad manifests exit with 2" with scenarios {
       exit_code: 2,
       stderr: "spotcheck: bad manifest: line 2: the size must be a number of bytes\n",
     }
+  })
+}
+
+test "a path that's listed twice is refused, even in another batch" with scenarios {
+  with_tool(() => {
+    deliver(["c/1.tif", "c/2.tif"], batch: "courier")
+    deliver(["c/1.tif"], batch: "gazette")
+    expect run_command("{each_command()} --damage 30% --risk 10%") == CommandResult {
+      exit_code: 2,
+      stderr: "spotcheck: bad manifest: \"c/1.tif\" is listed twice\n",
+    }
+  })
+}
+
+test "a path that leaves the delivery is refused, though it leads to a sound file" with scenarios {
+  with_tool(() => {
+    deliver(["g/1.tif"], batch: "gazette")
+    write_file("2.tif", "page ../2.tif")
+    rows = read_file("m.csv") else panic("deliver wrote it")
+    write_file("m.csv", rows + "gazette,../2.tif,13,9739b6ef\n")
+    refused = run_command("{each_command()} --damage 30% --risk 10%")
+    expect refused is CommandResult { exit_code: 2, stdout: "", .. }
+    expect refused.stderr.starts_with("spotcheck: bad manifest: line 3: the path must be like")
   })
 }
 

@@ -4,7 +4,7 @@ import system
 import server/scenarios {
   CommandResult, main_host, read_file, remove_file, run_command, write_file,
 }
-import ./helpers { deliver, pages, run_check, stand_in, terms, with_tool }
+import ./helpers { damage, deliver, pages, run_check, stand_in, terms, with_tool }
 
 test "a delivery that isn't there gets no verdict" with scenarios {
   with_tool(() => {
@@ -38,6 +38,38 @@ test "any wrong name or size rejects its batch, with no sample read" with scenar
       After a repair, check a rejected batch with its full manifest and a new seed.
 
       """)
+  })
+}
+
+test "a folder doesn't pass for a file, and the delivery's own folder is shown as ./"
+    with scenarios {
+  with_tool(() => {
+    deliver(["1.tif", "2.tif", "3.tif", "4.tif"], batch: "gazette")
+    remove_file("d/1.tif")
+    write_file("d/1.tif/x", "x")
+    damage("3.tif")
+    command = "check m.csv d --damage 30% --risk 10% --seed 2027"
+    expect run_command(command) == CommandResult {
+      exit_code: 1,
+      stdout: """
+        Seed: 2027
+        A batch with 30% or more of its files damaged is accepted at most 10% of the time.
+
+        REJECTED gazette (4 files): 1 file failed on name or size
+          1 file failed in ./
+            1.tif: not a regular file
+          Follow-up reads, which aren't part of the odds: 1 of 3 failed
+            Nothing to compare for ./: 1 of 3 failed there, 0 of 0 failed elsewhere
+            1 file failed in ./
+              3.tif: CRC-32 is f0f07a5b, not bfad798b
+
+        Batches: 0 accepted, 1 rejected
+        Unlisted names: 0
+        Files read: 0 for samples, 3 for follow-up
+        After a repair, check a rejected batch with its full manifest and a new seed.
+
+        """,
+    }
   })
 }
 
@@ -98,6 +130,31 @@ test "an unlisted name beside a batch's files doesn't reject it" with scenarios 
 
         Batches: 1 accepted, 0 rejected
         Unlisted names: 1
+        Files read: 2 for samples, 0 for follow-up
+
+        """,
+    }
+  })
+}
+
+test "an unlisted folder is named once, and a manifest in the delivery isn't named" with scenarios {
+  with_tool(() => {
+    deliver(["g/1.tif", "g/2.tif", "g/3.tif"], batch: "gazette")
+    write_file("d/m.csv", read_file("m.csv") else panic("deliver wrote it"))
+    for path in ["g/old/1.tif", "g/old/2.tif", "notes.txt"] { write_file("d/{path}", "x") }
+    command = "check d/m.csv d --damage 50% --risk 10% --seed 2027"
+    expect run_command(command) == CommandResult {
+      exit_code: 3,
+      stdout: """
+        Seed: 2027
+        A batch with 50% or more of its files damaged is accepted at most 10% of the time.
+
+        ACCEPTED gazette (3 files): the sample of 2 passed
+        UNLISTED notes.txt
+        UNLISTED g/old/
+
+        Batches: 1 accepted, 0 rejected
+        Unlisted names: 2
         Files read: 2 for samples, 0 for follow-up
 
         """,

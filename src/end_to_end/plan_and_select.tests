@@ -11,6 +11,26 @@ test "plan prints each batch's sample size" with scenarios {
   })
 }
 
+test "plan reads a spreadsheet's export, and keeps its batches in the order first named"
+    with scenarios {
+  with_tool(() => {
+    var rows = "\u{feff}crc32,note,size,path,batch\r\n"
+    for page in 1..=20 {
+      rows.add("0000ABCD,,1,h/{page}.tif,herald\r\n0000ABCD,,1,c/{page}.tif,courier\r\n")
+    }
+
+    write_file("m.csv", rows + "0000ABCD,,1,c/21.tif,courier\r\n\r\n")
+    expect run_command("plan m.csv --damage 5% --risk 5%") == CommandResult {
+      stdout: """
+        herald: sample 19 of 20 files
+        courier: sample 16 of 21 files
+        In all: sample 35 of 41 files
+
+        """,
+    }
+  })
+}
+
 test "select lists each sample, and a stricter one begins with the same files" with scenarios {
   with_tool(() => {
     deliver(pages("a", 1, 6))

@@ -87,6 +87,18 @@ test "a list in the delivery is refused before any of the report" with scenarios
   })
 }
 
+test "a list beside a manifest in the delivery is refused, however it's spelled" with scenarios {
+  with_tool(() => {
+    deliver(["g/1.tif", "g/2.tif", "g/3.tif"], batch: "gazette")
+    write_file("d/m.csv", read_file("m.csv") else panic("deliver wrote it"))
+    command = "check d/m.csv d --damage 50% --risk 10% --seed 2027 --resend d/g/../again.csv"
+    refused = run_command(command)
+    expect refused is CommandResult { exit_code: 2, stdout: "", .. }
+    expect refused.stderr.contains(`"d/g/../again.csv" is in the delivery`)
+    expect read_file("d/again.csv") is none
+  })
+}
+
 test "a FILE that comes to lead into the delivery during a check is refused" with scenarios {
   with_tool(() => {
     deliver_in_tray()
