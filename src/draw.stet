@@ -2,8 +2,9 @@
 import sha256
 import system
 import ./manifest { Batch, File }
-import ./odds { Terms }
+import ./odds
 import ./sampling
+import ./terms { Terms }
 
 // An argument's invalid bytes reach us escaped, and so wouldn't be hashed as they were typed.
 pub type Seed = Text

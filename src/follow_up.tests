@@ -3,8 +3,8 @@ import random
 import system { FakeDisk }
 import ./draw { Seed }
 import ./manifest { Batch }
-import ./odds { Terms, Tolerance }
 import ./percent { Percent, whole }
+import ./terms { Terms, Tolerance }
 
 with Fs, Disk, FileInfo, FileControl = FakeDisk.new()
 

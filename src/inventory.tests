@@ -1,8 +1,8 @@
 import file_details
 import system { FakeDisk }
 import ./manifest { Batch }
-import ./odds { Terms }
 import ./percent { Percent }
+import ./terms { Terms }
 
 with Fs, Disk, FileInfo, FileControl = FakeDisk.new()
 

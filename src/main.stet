@@ -8,11 +8,11 @@ import ./faults { never_ran_out_of_files }
 import ./follow_up { Effort }
 import ./inventory { Inventory }
 import ./manifest
-import ./odds { Risk, Terms, Tolerance }
 import ./percent { Percent }
 import ./report { Totals }
 import ./resend
 import ./sampling
+import ./terms { Risk, Terms, Tolerance }
 import ./verdict
 import ./workers
 

@@ -5,17 +5,9 @@
 // numbers, and it's compared with the risk exactly.
 import big { Nat }
 import ./percent { Percent, whole }
+import ./terms { Terms }
 
 part proofs/odds
-
-pub type Risk = Percent where it.parts < whole, "must be below 100%"
-
-// The damage rate that staff accept, and the supplier's risk that such a batch is rejected.
-pub data Tolerance { rate: Percent, risk: Risk }
-
-// What staff state: the damage rate that they can't tolerate, and the risk of missing it.
-pub data Terms { damage: Percent, risk: Risk, tolerance: Tolerance? = none }
-  where if tolerance is some(given) { given.rate.parts < damage.parts } else { true }
 
 // The number of ways to draw `count` of `files` files, one after another.
 pub spec fn draws(files: Int, count: Int) -> Int {

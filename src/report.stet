@@ -8,9 +8,9 @@ import ./faults { Failure, Fault }
 import ./follow_up { FollowUp }
 import ./inventory { Inventory }
 import ./manifest { Batch, split_path }
-import ./odds { Terms }
 import ./resend
 import ./sampling
+import ./terms { Terms }
 import ./verdict { Sampled, Verdict }
 
 pub fn plan(batches: [Batch], terms: Terms) -> Text {

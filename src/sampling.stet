@@ -1,8 +1,9 @@
 // Chooses how many files of a batch to sample, and how many of those may fail.
 import ./chance { Chance, seldom_fails, seldom_passes }
 import ./manifest { Batch }
-import ./odds { Terms, Tolerance, intolerable_count, is_intolerable }
+import ./odds { intolerable_count, is_intolerable }
 import ./percent { Percent, whole }
+import ./terms { Terms, Tolerance }
 
 part proofs/sampling
 
