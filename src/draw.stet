@@ -3,7 +3,7 @@ import sha256
 import system
 import ./manifest { Batch, File }
 import ./odds
-import ./sampling
+import ./sampling { Plan }
 import ./terms { Terms }
 
 // An argument's invalid bytes reach us escaped, and so wouldn't be hashed as they were typed.
@@ -34,12 +34,8 @@ fn lot(seed: Seed, path: Str) -> u64 {
 
 // A batch with its files in the order of their lots. The sample is the first so many. It's fixed
 // before the delivery is touched, so nothing that's found on the disk can change it.
-pub type Draw {
-  pub readonly batch: Batch,
-  pub readonly sample_size: Size,
-  pub readonly allowance: Size,  // how many of the sample may fail
-}
-  claim @allowance < @sample_size <= @batch.files.size
+pub type Draw { pub readonly batch: Batch, pub readonly plan: Plan }
+  claim @plan.allowance < @plan.sample_size <= @batch.files.size
 
 pub fn Draw.new(take batch: Batch, seed: Seed, terms: Terms) -> Draw uses nothing {
   claim if succeeds { is_permutation(result.batch.files, old batch.files) }
@@ -47,15 +43,15 @@ pub fn Draw.new(take batch: Batch, seed: Seed, terms: Terms) -> Draw uses nothin
   claim if succeeds { result.batch.name == old batch.name }
   claim if terms.tolerance is none {
     succeeds
-      and result.sample_size == odds.sample_size(old batch.files.size, terms)
-      and result.allowance == 0
+      and result.plan.sample_size == odds.sample_size(old batch.files.size, terms)
+      and result.plan.allowance == 0
   }
 
   claim if succeeds and terms.tolerance is some(tolerance) {
     sampling.is_best_plan(
       old batch.files.size,
-      result.sample_size,
-      result.allowance,
+      result.plan.sample_size,
+      result.plan.allowance,
       terms,
       tolerance,
     )
@@ -63,11 +59,11 @@ pub fn Draw.new(take batch: Batch, seed: Seed, terms: Terms) -> Draw uses nothin
 
   plan = sampling.plan_for(batch, terms)
   batch.files.sort_by(file => lot(seed, file.path))
-  Draw { batch, sample_size: plan.sample_size, allowance: plan.allowance }
+  Draw { batch, plan }
 }
 
 pub fn Draw.sample(self) -> [File] {
-  claim result.size == @sample_size and result.is_prefix_of(@batch.files)
+  claim result.size == @plan.sample_size and result.is_prefix_of(@batch.files)
 
-  @batch.files[..@sample_size]
+  @batch.files[..@plan.sample_size]
 }

@@ -48,7 +48,7 @@ pub fn investigate(
   claim if succeeds and result is some(found) {
     found.suspects.size <= effort.most_folders
       and found.reads
-        <= max(draw.sample_size, effort.reads_per_folder)
+        <= max(draw.plan.sample_size, effort.reads_per_folder)
           + found.suspects.size * effort.reads_per_folder
   }
 
@@ -85,7 +85,7 @@ pub fn investigate(
 
   prove every file in unread { draw.batch.files.has(file) }
   if unread.is_empty() { return none }
-  survey = unread.first_items(max(draw.sample_size, effort.reads_per_folder))
+  survey = unread.first_items(max(draw.plan.sample_size, effort.reads_per_folder))
   survey_failures = read_all(delivery, survey)
   leads = folders_by_failures(outcome, survey_failures)
   folders = leads.first_items(effort.most_folders)

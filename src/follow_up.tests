@@ -60,9 +60,12 @@ fn tally_of(pages: [Page]) -> Tally {
 fn model_sample(drawn: [Page], draw: Draw) -> List<Page> {
   var sampled = List<Page>()
   if drawn.any(page => page.state == :absent) { return sampled }
-  for page in drawn[..draw.sample_size] {
-    if sampled.count(it => it.state == :damaged) > draw.allowance { break }
-    if sampled.count(it => it.state == :sound) == draw.sample_size - draw.allowance { break }
+  for page in drawn[..draw.plan.sample_size] {
+    if sampled.count(it => it.state == :damaged) > draw.plan.allowance { break }
+    if sampled.count(it => it.state == :sound) == draw.plan.sample_size - draw.plan.allowance {
+      break
+    }
+
     sampled.push(page)
   }
 
@@ -76,7 +79,7 @@ fn model(drawn: [Page], draw: Draw, folders: Size, effort: Effort) -> FollowUp? 
 
   unread = drawn.filter(page => page.state != :absent and not sampled.has(page))
   if unread.is_empty() or effort.reads_per_folder == 0 { return none }
-  survey = unread.first_items(max(draw.sample_size, effort.reads_per_folder))
+  survey = unread.first_items(max(draw.plan.sample_size, effort.reads_per_folder))
 
   var failed = (sampled + survey).filter(page => page.state == :damaged)
   var follow_up_reads = copy survey, suspects = List<Suspect>(), suspects_left_out = 0
@@ -146,9 +149,9 @@ test "the verdict and the follow-up agree with a plain model" (
     == sampled.filter(page => page.state == :damaged).map(page => page.path)
 
   // Stopping early gives the verdict that reading the whole sample would.
-  in_whole_sample = tally_of(drawn[..checked.draw.sample_size])
+  in_whole_sample = tally_of(drawn[..checked.draw.plan.sample_size])
   expect (checked.outcome is :accepted(_))
-    == (not has_gaps and in_whole_sample.failed <= checked.draw.allowance)
+    == (not has_gaps and in_whole_sample.failed <= checked.draw.plan.allowance)
 }
 
 fn follow_up_of(pages: [Page], seed: Seed, effort: Effort) -> FollowUp {

@@ -9,7 +9,7 @@ import ./follow_up { FollowUp }
 import ./inventory { Inventory }
 import ./manifest { Batch, split_path }
 import ./resend
-import ./sampling
+import ./sampling { Plan }
 import ./terms { Terms }
 import ./verdict { Sampled, Verdict }
 
@@ -111,23 +111,24 @@ fn verdict_line(draw: Draw, outcome: Verdict, terms: Terms) -> Text {
   claim if outcome is :accepted(_) { result.bytes.count_of('\n') == 1 }
 
   title = title_of(draw)
-  sample_size = draw.sample_size.with_commas()
+  sample_size = draw.plan.sample_size.with_commas()
   has_allowance = terms.tolerance is not none
   match outcome {
     :failed_inventory(failures) =>
       "REJECTED {title}: {file_count(failures.size)} failed on name or size\n"
-    :accepted(sampled) if has_allowance => "ACCEPTED {title}: {against_allowance(draw, sampled)}\n"
+    :accepted(sampled) if has_allowance =>
+      "ACCEPTED {title}: {against_allowance(draw.plan, sampled)}\n"
     :failed_sample(sampled) if has_allowance =>
-      "REJECTED {title}: {against_allowance(draw, sampled)}\n"
+      "REJECTED {title}: {against_allowance(draw.plan, sampled)}\n"
     :accepted(_) => "ACCEPTED {title}: the sample of {sample_size} passed\n"
     :failed_sample(sampled) =>
       "REJECTED {title}: the sample of {sample_size} failed at read {sampled.reads.with_commas()}\n"
   }
 }
 
-fn against_allowance(draw: Draw, sampled: Sampled) -> Text {
+fn against_allowance(chosen: Plan, sampled: Sampled) -> Text {
   so_far = failed_share(Tally { reads: sampled.reads, failed: sampled.failures.size })
-  "{so_far}, and the sample of {draw.sample_size.with_commas()} allows {draw.allowance}"
+  "{so_far}, and the sample of {chosen.sample_size.with_commas()} allows {chosen.allowance}"
 }
 
 fn follow_up_text(found: FollowUp) -> Text {

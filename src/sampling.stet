@@ -9,6 +9,7 @@ part proofs/sampling
 
 const most_allowed = 50
 
+// How many files to sample, and how many of them may fail.
 pub data Plan { sample_size: Size, allowance: Size }
 
 pub type TooClose { batch: Text }

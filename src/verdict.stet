@@ -38,7 +38,7 @@ spec fn passes_so_far() -> Int { contents.verify.calls.size - failures_so_far() 
 pub fn decide(delivery: io.Folder, draw: Draw, stock: Inventory) -> Verdict {
   // It reads the sample's files in order, each once, and no other file in place of one.
   claim before contents.verify(_, file) {
-    contents.verify.calls.size < draw.sample_size
+    contents.verify.calls.size < draw.plan.sample_size
       and file == draw.batch.files[contents.verify.calls.size]
   }
 
@@ -48,8 +48,8 @@ pub fn decide(delivery: io.Folder, draw: Draw, stock: Inventory) -> Verdict {
   // It reads nothing more once the verdict is settled.
   claim before contents.verify(_, _) {
     is_complete(draw, stock)
-      and failures_so_far() <= draw.allowance
-      and passes_so_far() < draw.sample_size - draw.allowance
+      and failures_so_far() <= draw.plan.allowance
+      and passes_so_far() < draw.plan.sample_size - draw.plan.allowance
   }
 
   // There's no verdict exactly when a read stops the check, and no file is read after that one.
@@ -60,12 +60,14 @@ pub fn decide(delivery: io.Folder, draw: Draw, stock: Inventory) -> Verdict {
   // The batch is accepted exactly when the rest of its sample couldn't exceed the allowance.
   claim if succeeds {
     (result is :accepted(_))
-      == (is_complete(draw, stock) and passes_so_far() >= draw.sample_size - draw.allowance)
+      == (is_complete(draw, stock)
+        and passes_so_far() >= draw.plan.sample_size - draw.plan.allowance)
   }
 
   // It's rejected only for a name or a size, or for more failures than the allowance.
   claim if succeeds {
-    (result is :accepted(_)) == (is_complete(draw, stock) and failures_so_far() <= draw.allowance)
+    (result is :accepted(_))
+      == (is_complete(draw, stock) and failures_so_far() <= draw.plan.allowance)
   }
 
   claim if succeeds { are_among(result.failed_reads(), draw.batch.files) }
@@ -77,15 +79,15 @@ pub fn decide(delivery: io.Folder, draw: Draw, stock: Inventory) -> Verdict {
   if not known.is_empty() { return :failed_inventory(known) }
 
   var sampled = Sampled { reads: 0, failures: [] }
-  while sampled.reads - sampled.failures.size < draw.sample_size - draw.allowance {
+  while sampled.reads - sampled.failures.size < draw.plan.sample_size - draw.plan.allowance {
     invariant contents.verify.calls.size == sampled.reads
-    invariant failures_so_far() == sampled.failures.size <= draw.allowance
+    invariant failures_so_far() == sampled.failures.size <= draw.plan.allowance
 
     file = draw.sample()[sampled.reads]
     sampled.reads += 1
     if contents.verify(delivery, file) is some(fault) {
       sampled.failures.push(Failure { path: file.path, fault })
-      if sampled.failures.size > draw.allowance { return :failed_sample(sampled) }
+      if sampled.failures.size > draw.plan.allowance { return :failed_sample(sampled) }
     }
   }
 
