@@ -9,10 +9,11 @@ import ./follow_up { Effort }
 import ./inventory { Inventory }
 import ./manifest
 import ./percent { Percent }
-import ./report { Totals }
+import ./report
 import ./resend
 import ./sampling
 import ./terms { Risk, Terms, Tolerance }
+import ./totals { Totals }
 import ./verdict
 import ./workers
 

@@ -11,6 +11,7 @@ import ./manifest { Batch, split_path }
 import ./resend
 import ./sampling { Plan }
 import ./terms { Terms }
+import ./totals { Totals }
 import ./verdict { Sampled, Verdict }
 
 pub fn plan(batches: [Batch], terms: Terms) -> Text {
@@ -164,26 +165,6 @@ fn comparison(inside: Tally, outside: Tally) -> Text {
 
 fn failed_share(tally: Tally) -> Text {
   "{tally.failed.with_commas()} of {tally.reads.with_commas()} failed"
-}
-
-pub data Totals {
-  accepted: Size = 0,
-  rejected: Size = 0,
-  failed_in_accepted: Size = 0,
-  sample_reads: Int = 0,
-  follow_up_reads: Int = 0,
-}
-
-pub fn Totals.add(edit self, examined: Examined) {
-  if examined.verdict is :accepted(sampled) {
-    @accepted += 1
-    @failed_in_accepted += sampled.failures.size + (examined.follow_up?.failures.size else 0)
-  } else {
-    @rejected += 1
-  }
-
-  @sample_reads += examined.verdict.reads()
-  if examined.follow_up is some(found) { @follow_up_reads += found.reads }
 }
 
 pub fn summary(totals: Totals, stock: Inventory, terms: Terms) -> Text {
