@@ -148,11 +148,6 @@ pub fn Inventory.failures_among(self, files: [File]) -> List<Failure> {
   files.filter_map(file => @faults.get(file.path).map(fault => Failure { path: file.path, fault }))
 }
 
-// True if every name in the delivery is known to be in the manifest.
-pub fn Inventory.has_only_listed_names(self) -> Bool {
-  @unlisted.is_empty() and @unsearched.is_empty()
-}
-
 fn inspect(delivery: io.Folder, expected: Expected, manifest_stat: io.Stat?) -> Inventory {
   claim if succeeds {
     every file in expected.files { result.accounts_for(file) }

@@ -149,7 +149,10 @@ test "whichever call fails, no wrong size or unlisted name goes unmentioned" {
   delivery = io.Folder.open_to_read("d")
   Fs.failing_calls = [each(0..40)]
   found = Inventory.of(delivery, draws_for(["a/b/1", "a/b/2"]), none)
-  expect found.faults.has("a/b/2") and not found.has_only_listed_names()
+  expect found.faults.has("a/b/2") and found.unlisted.size + found.unsearched.size > 0
+
+  // A folder that can't be searched always rejects a batch, so the exit code needn't ask about it.
+  expect found.unsearched.is_empty() or found.faults.has("a/b/1")
 }
 
 test "unlisted names come in order, folder by folder, and a copy of the manifest is one" {

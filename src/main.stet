@@ -214,7 +214,7 @@ fn check(manifest_path: Path, delivery_path: Path, terms: Terms, options: CheckO
 
   if totals.rejected > 0 { return some_rejected }
   if totals.failed_in_accepted > 0 { return failed_files_accepted }
-  if stock.has_only_listed_names() { 0 } else { unlisted_names }
+  if stock.unlisted.is_empty() { 0 } else { unlisted_names }
 }
 
 fn run(options: Options) -> u8 {
