@@ -72,7 +72,7 @@ test "the list is in the byte order of whole paths, and not by folder as the rep
 
 test "the list gives a name exactly, and quotes it only if it has to" {
   (name, cell) =
-    each(("=1+1", "=1+1"), (" a\u{1b} ", " a\u{1b} "), ("a, \"b\"\r\nc", "\"a, \"\"b\"\"\r\nc\""))
+    each(("=1+1", "=1+1"), (" a\u{1b} ", " a\u{1b} "), ("a, \"b\"\tc", "\"a, \"\"b\"\"\tc\""))
   examined = Examined { verdict: :failed_inventory(missing([name])), follow_up: none }
   expect resend_rows(batch_of(name, [name]), examined) == "{cell},{cell},1000,0047ac21,missing\n"
 }

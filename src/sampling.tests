@@ -45,7 +45,7 @@ fn count_accepted(files: FewFiles, damaged: Int, plan: Plan) -> Int {
   count
 }
 
-// The ticket's words, for every amount of damage that a batch could have.
+// True if the plan meets both risks, for every amount of damage that a batch could have.
 fn is_fair_to_both(files: FewFiles, plan: Plan, terms: Terms, tolerance: Tolerance) -> Bool {
   all = count_accepted(files, 0, plan)
   for damaged in 0..=files {
