@@ -2,7 +2,7 @@
 import io
 import system { FsError }
 import ./contents
-import ./manifest { File }
+import ./manifest { File, split_path }
 
 pub type Fault =
   | missing
@@ -16,6 +16,8 @@ pub type Fault =
 pub type DeliveryError = FsError where it is not :too_many | :canceled
 
 pub data Failure { path: Text, fault: Fault }
+
+pub fn Failure.folder(self) -> Str { split_path(@path).0 }
 
 pub spec fn are_among(failures: [Failure], files: [File]) -> Bool {
   every failure in failures {

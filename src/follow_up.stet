@@ -101,7 +101,7 @@ pub fn investigate(
 
   unread_in = unread[survey.size..].group_by(file => file.folder())
   surveyed_in = survey.group_by(file => file.folder())
-  failed_in = survey_failures.group_by(failure => split_path(failure.path).0)
+  failed_in = survey_failures.group_by(failure => failure.folder())
   for folder in folders {
     closer = unread_in.get(folder)?.first_items(effort.reads_per_folder) else []
     prove every file in closer { unread[survey.size..].has(file) }
@@ -149,7 +149,8 @@ fn read_all(delivery: io.Folder, files: [read File]) -> List<Failure> {
   failures
 }
 
-// How many reads have failed in the folder, in the sample and the survey together.
+// How many reads have failed in the folder, in the sample and the survey together. It does without
+// `Failure.folder`, so that a slip there would break the claims.
 spec fn failures_in(folder: Str, outcome: Verdict, survey_failures: [Failure]) -> Int {
   (outcome.failed_reads() + survey_failures).count(failure => split_path(failure.path).0 == folder)
 }
@@ -169,13 +170,12 @@ fn folders_by_failures(outcome: Verdict, survey_failures: [Failure]) -> List<Tex
   failures = outcome.failed_reads() + survey_failures
   for done, failure in failures {
     invariant every folder: Text {
-      (counts.get(folder) else 0)
-        == failures[..done].count(earlier => split_path(earlier.path).0 == folder)
+      (counts.get(folder) else 0) == failures[..done].count(earlier => earlier.folder() == folder)
     }
 
     invariant every _, count in counts { count > 0 }
 
-    counts.increment(split_path(failure.path).0)
+    counts.increment(failure.folder())
   }
 
   counts.keys().sorted_by(folder => -counts[folder])

@@ -203,10 +203,8 @@ fn in_order(failures: [Failure]) -> Text { failures.map(failure => "  {line(fail
 fn by_folder(failures: [Failure], indent: Str = "  ") -> Text {
   var text = ""
   sorted = failures.sorted_by(failure => split_path(failure.path))
-  for group in sorted.chunks_by(failure => split_path(failure.path).0) {
-    text.add(
-      "{indent}{file_count(group.size)} failed in {folder_name(split_path(group[0].path).0)}\n"
-    )
+  for group in sorted.chunks_by(failure => failure.folder()) {
+    text.add("{indent}{file_count(group.size)} failed in {folder_name(group[0].folder())}\n")
     for failure in group { text.add("{indent}  {line(failure)}") }
   }
 
