@@ -4,13 +4,34 @@ pub data Tally { reads: Size, failed: Size } where failed <= reads
 
 pub type Finding = cluster | no_clear_cluster | nothing_to_compare
 
+// A folder's reads beside those elsewhere in its batch, and what they show.
+pub data Comparison { folder: Text, inside: Tally, outside: Tally, finding: Finding }
+
 // How often a batch whose damage is evenly spread may be said to have a cluster.
 const false_alarm_rate = 0.05
 
-// Any of the batch's folders could have drawn attention by luck, so they share the false alarms.
-pub fn judge(inside: Tally, outside: Tally, folders_in_batch: Size) -> Finding {
+// `surveyed` is the folder's part of the `survey` of the whole batch, and `closer` is what was read
+// in it afterward. Closer reads aren't a fair picture of elsewhere, so there only the survey
+// counts.
+pub fn compare(
+  folder: Str,
+  survey: Tally,
+  surveyed: Tally,
+  candidates: Size,
+  closer: Tally = Tally { reads: 0, failed: 0 },
+) -> Comparison {
+  claim result.folder == folder
+  claim result.finding == judge(result.inside, result.outside, candidates)
+
+  inside = Tally { reads: surveyed.reads + closer.reads, failed: surveyed.failed + closer.failed }
+  outside = Tally { reads: survey.reads - surveyed.reads, failed: survey.failed - surveyed.failed }
+  Comparison { folder, inside, outside, finding: judge(inside, outside, candidates) }
+}
+
+// `candidates` is how many folders could have drawn attention by luck. They share the false alarms.
+pub fn judge(inside: Tally, outside: Tally, candidates: Size) -> Finding {
   if inside.reads == 0 or outside.reads == 0 { return :nothing_to_compare }
-  is_unlikely = chance_by_luck(inside, outside) * F64(folders_in_batch) <= false_alarm_rate
+  is_unlikely = chance_by_luck(inside, outside) * F64(candidates) <= false_alarm_rate
   if is_unlikely { :cluster } else { :no_clear_cluster }
 }
 

@@ -4,23 +4,22 @@
 // more files are read in each suspect. Both go on down the draw from where the sample stopped, so
 // they're random, the seed repeats them, and no file is read twice.
 import io
-import ./cluster { Finding, Tally }
+import ./cluster { Comparison, Tally }
 import ./contents
 import ./draw { Draw }
 import ./faults { Failure, are_among, never_ran_out_of_files }
-import ./higher_folders { Cluster }
+import ./higher_folders
 import ./inventory { Inventory }
 import ./manifest { File, split_path }
 import ./verdict { Verdict }
 
 pub data Effort { reads_per_folder: Size, most_folders: Size }
-pub data Suspect { folder: Text, inside: Tally, outside: Tally, finding: Finding }
 
 pub data FollowUp {
   reads: Size,
   failures: List<Failure>,
-  higher_clusters: List<Cluster>,
-  suspects: List<Suspect>,
+  higher_clusters: List<Comparison>,
+  suspects: List<Comparison>,
   suspects_left_out: Size,  // folders with a failure that `most_folders` left no room for
 }
 
@@ -109,13 +108,18 @@ pub fn investigate(
     found.reads += closer.size
     found.failures.extend(closer_failures)
 
-    // Reads in the other suspects aren't a fair picture of elsewhere, so only the survey's count.
-    surveyed = surveyed_in.get(folder)?.size else 0
-    failed = failed_in.get(folder)?.size else 0
-    inside = Tally { reads: surveyed + closer.size, failed: failed + closer_failures.size }
-    outside = Tally { reads: survey.size - surveyed, failed: survey_failures.size - failed }
-    finding = cluster.judge(inside, outside, folders_in_batch.size)
-    found.suspects.push(Suspect { folder, inside, outside, finding })
+    found.suspects.push(
+      cluster.compare(
+        folder,
+        Tally { reads: survey.size, failed: survey_failures.size },
+        Tally {
+          reads: surveyed_in.get(folder)?.size else 0,
+          failed: failed_in.get(folder)?.size else 0,
+        },
+        folders_in_batch.size,
+        closer: Tally { reads: closer.size, failed: closer_failures.size },
+      )
+    )
   }
 
   found

@@ -82,7 +82,7 @@ fn model(drawn: [Page], draw: Draw, folders: Size, effort: Effort) -> FollowUp? 
   survey = unread.first_items(max(draw.plan.sample_size, effort.reads_per_folder))
 
   var failed = (sampled + survey).filter(page => page.state == :damaged)
-  var follow_up_reads = copy survey, suspects = List<Suspect>(), suspects_left_out = 0
+  var follow_up_reads = copy survey, suspects = List<Comparison>(), suspects_left_out = 0
   while not failed.is_empty() {
     // Of the folders with the most failures, this is the one whose failure was met first.
     most = failed.map(page => failed.count(other => other.folder == page.folder))
@@ -97,7 +97,7 @@ fn model(drawn: [Page], draw: Draw, folders: Size, effort: Effort) -> FollowUp? 
     follow_up_reads.extend(more.first_items(effort.reads_per_folder))
     inside = tally_of(follow_up_reads.filter(page => page.folder == folder))
     outside = tally_of(survey.filter(page => page.folder != folder))
-    suspects.push(Suspect {
+    suspects.push(Comparison {
       folder,
       inside,
       outside,
@@ -107,9 +107,14 @@ fn model(drawn: [Page], draw: Draw, folders: Size, effort: Effort) -> FollowUp? 
 
   below = tally_of(survey.filter(page => page.path.starts_with("a/")))
   rest = tally_of(survey.filter(page => not page.path.starts_with("a/")))
-  var higher_clusters = List<Cluster>()
+  var higher_clusters = List<Comparison>()
   if folders == 6 and cluster.judge(below, rest, 1) == :cluster {
-    higher_clusters.push(Cluster { folder: "a", inside: below, outside: rest })
+    higher_clusters.push(Comparison {
+      folder: "a",
+      inside: below,
+      outside: rest,
+      finding: :cluster,
+    })
   }
 
   fault = faults.Fault.wrong_checksum(crc.crc32(0, "y"), crc.crc32(0, "x"))

@@ -3,14 +3,12 @@
 // A higher folder has a batch's files under two or more of its direct subfolders, and doesn't hold
 // the whole batch. Both steps sort paths, since going through each one's ancestors would take time
 // that grows with the square of its length.
-import ./cluster { Tally }
+import ./cluster { Comparison, Tally }
 import ./faults { Failure }
 import ./manifest { File, split_path }
 
-pub data Cluster { folder: Text, inside: Tally, outside: Tally }
-
 // `folders` are those that directly hold the batch's files, and `failures` are the survey's.
-pub fn clusters(folders: Set<Str>, survey: [read File], failures: [Failure]) -> List<Cluster>
+pub fn clusters(folders: Set<Str>, survey: [read File], failures: [Failure]) -> List<Comparison>
     uses nothing {
   // The false alarms are shared among all of the batch's higher folders, and no others.
   claim before cluster.judge(_, _, count) { count == higher_than(folders).size }
@@ -18,13 +16,12 @@ pub fn clusters(folders: Set<Str>, survey: [read File], failures: [Failure]) -> 
   higher = higher_than(folders)
   surveyed = survey.map(file => file.path[..]).sorted()
   failed = failures.map(failure => failure.path[..]).sorted()
-  var found = List<Cluster>()
+  in_all = Tally { reads: survey.size, failed: failures.size }
+  var found = List<Comparison>()
   for folder in higher {
-    inside = Tally { reads: count_below(folder, surveyed), failed: count_below(folder, failed) }
-    outside = Tally { reads: surveyed.size - inside.reads, failed: failed.size - inside.failed }
-    if cluster.judge(inside, outside, higher.size) == :cluster {
-      found.push(Cluster { folder, inside, outside })
-    }
+    below = Tally { reads: count_below(folder, surveyed), failed: count_below(folder, failed) }
+    compared = cluster.compare(folder, in_all, below, higher.size)
+    if compared.finding == :cluster { found.push(compared) }
   }
 
   found

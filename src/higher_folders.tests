@@ -38,12 +38,12 @@ test "the higher folders and their clusters agree with a plain model" (batch: Ba
   }
 
   higher.sort_by(folder => path_of(folder))
-  var expected = List<Cluster>()
+  var expected = List<Comparison>()
   for folder in higher {
     inside = tally_of(batch.filter(pages => pages.folder.starts_with(folder)))
     outside = tally_of(batch.filter(pages => not pages.folder.starts_with(folder)))
     if cluster.judge(inside, outside, higher.size) == :cluster {
-      expected.push(Cluster { folder: path_of(folder), inside, outside })
+      expected.push(Comparison { folder: path_of(folder), inside, outside, finding: :cluster })
     }
   }
 

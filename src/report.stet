@@ -1,7 +1,7 @@
 // Words what the program prints.
 import csv
 import printf
-import ./cluster { Tally }
+import ./cluster { Comparison, Tally }
 import ./draw { Draw, Seed }
 import ./examine { Examined }
 import ./faults { Failure, Fault }
@@ -135,10 +135,7 @@ fn against_allowance(chosen: Plan, sampled: Sampled) -> Text {
 fn follow_up_text(found: FollowUp) -> Text {
   all = Tally { reads: found.reads, failed: found.failures.size }
   var text = "  Follow-up reads, which aren't part of the odds: {failed_share(all)}\n"
-  for higher in found.higher_clusters {
-    counts = comparison(higher.inside, higher.outside)
-    text.add("    CLUSTER below {folder_name(higher.folder)}: {counts}\n")
-  }
+  for higher in found.higher_clusters { text.add("    CLUSTER below {comparison(higher)}\n") }
 
   for suspect in found.suspects {
     finding = match suspect.finding {
@@ -147,8 +144,7 @@ fn follow_up_text(found: FollowUp) -> Text {
       :nothing_to_compare => "Nothing to compare for"
     }
 
-    counts = comparison(suspect.inside, suspect.outside)
-    text.add("    {finding} {folder_name(suspect.folder)}: {counts}\n")
+    text.add("    {finding} {comparison(suspect)}\n")
   }
 
   if found.suspects_left_out > 0 {
@@ -159,8 +155,9 @@ fn follow_up_text(found: FollowUp) -> Text {
   text + by_folder(found.failures, indent: "    ")
 }
 
-fn comparison(inside: Tally, outside: Tally) -> Text {
-  "{failed_share(inside)} there, {failed_share(outside)} elsewhere"
+fn comparison(compared: Comparison) -> Text {
+  counts = "{failed_share(compared.inside)} there, {failed_share(compared.outside)} elsewhere"
+  "{folder_name(compared.folder)}: {counts}"
 }
 
 fn failed_share(tally: Tally) -> Text {
