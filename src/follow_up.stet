@@ -77,49 +77,97 @@ pub fn investigate(
   }
 
   if has_no_failure(outcome) or effort.reads_per_folder == 0 { return none }
+  unread = unread_files(draw, stock, outcome)
+  if unread.is_empty() { return none }
+
+  survey = unread.first_items(max(draw.plan.sample_size, effort.reads_per_folder))
+  survey_failures = read_all(delivery, survey)
+  folders = folders_of(draw.batch.files)
+  higher_clusters = higher_folders.clusters(folders, survey, survey_failures)
+
+  leads = folders_by_failures(outcome, survey_failures)
+  closer = look_closer(
+    delivery,
+    leads.first_items(effort.most_folders),
+    Survey { files: survey, failures: survey_failures, unread: unread[survey.size..] },
+    effort.reads_per_folder,
+    folders.size,
+  )
+
+  FollowUp {
+    reads: survey.size + closer.reads,
+    failures: survey_failures + closer.failures,
+    higher_clusters,
+    suspects: closer.suspects,
+    suspects_left_out: leads.size - closer.suspects.size,
+  }
+}
+
+// Returns the rest of the draw after the sample's reads, less the files that failed on name or
+// size.
+fn unread_files(draw: Draw, stock: Inventory, outcome: Verdict) -> List<read File> {
+  from draw
+  claim every file in result { draw.batch.files.has(file) }
+
   var unread = List<read File>()
   for file in draw.batch.files[outcome.reads()..] {
     if not stock.faults.has(file.path) { unread.push(file) }
   }
 
-  prove every file in unread { draw.batch.files.has(file) }
-  if unread.is_empty() { return none }
-  survey = unread.first_items(max(draw.plan.sample_size, effort.reads_per_folder))
-  survey_failures = read_all(delivery, survey)
-  leads = folders_by_failures(outcome, survey_failures)
-  folders = leads.first_items(effort.most_folders)
-  folders_in_batch = folders_of(draw.batch.files)
+  unread
+}
 
-  var found = FollowUp {
-    reads: survey.size,
-    failures: survey_failures,
-    higher_clusters: higher_folders.clusters(folders_in_batch, survey, survey_failures),
-    suspects: [],
-    suspects_left_out: leads.size - folders.size,
+// The follow-up's first reads, across the whole batch, and the files that are left after them.
+data Survey { files: [read File], failures: [Failure], unread: [read File] }
+
+// What the further reads in the suspect folders found.
+data CloserLook { reads: Size = 0, failures: List<Failure> = [], suspects: List<Comparison> = [] }
+
+// Reads more files in each of these folders, and compares it with the rest of the survey.
+fn look_closer(
+  delivery: io.Folder,
+  folders: [Text],
+  survey: Survey,
+  reads_per_folder: Size,
+  candidates: Size,
+) -> CloserLook {
+  claim if succeeds { never_ran_out_of_files() }
+  claim if succeeds {
+    contents.verify.calls.size == result.reads <= folders.size * reads_per_folder
   }
 
-  unread_in = unread[survey.size..].group_by(file => file.folder())
-  surveyed_in = survey.group_by(file => file.folder())
-  failed_in = survey_failures.group_by(failure => failure.folder())
-  for folder in folders {
-    closer = unread_in.get(folder)?.first_items(effort.reads_per_folder) else []
-    prove every file in closer { unread[survey.size..].has(file) }
-    closer_failures = read_all(delivery, closer)
-    found.reads += closer.size
-    found.failures.extend(closer_failures)
+  claim if succeeds {
+    every failure in result.failures {
+      any file in survey.unread { file.path == failure.path }
+    }
+  }
 
-    found.suspects.push(
-      cluster.compare(
-        folder,
-        Tally { reads: survey.size, failed: survey_failures.size },
-        Tally {
-          reads: surveyed_in.get(folder)?.size else 0,
-          failed: failed_in.get(folder)?.size else 0,
-        },
-        folders_in_batch.size,
-        closer: Tally { reads: closer.size, failed: closer_failures.size },
-      )
-    )
+  claim if succeeds { result.suspects.map(suspect => suspect.folder) == folders }
+  claim if succeeds {
+    every suspect in result.suspects {
+      suspect.finding == cluster.judge(suspect.inside, suspect.outside, candidates)
+    }
+  }
+
+  in_all = Tally { reads: survey.files.size, failed: survey.failures.size }
+  surveyed_in = survey.files.group_by(file => file.folder())
+  failed_in = survey.failures.group_by(failure => failure.folder())
+  unread_in = survey.unread.group_by(file => file.folder())
+  var found = CloserLook {}
+  for folder in folders {
+    files = unread_in.get(folder)?.first_items(reads_per_folder) else []
+    prove every file in files { survey.unread.has(file) }
+    failures = read_all(delivery, files)
+    found.reads += files.size
+    found.failures.extend(failures)
+
+    surveyed = Tally {
+      reads: surveyed_in.get(folder)?.size else 0,
+      failed: failed_in.get(folder)?.size else 0,
+    }
+
+    closer = Tally { reads: files.size, failed: failures.size }
+    found.suspects.push(cluster.compare(folder, in_all, surveyed, candidates, closer))
   }
 
   found
@@ -174,7 +222,8 @@ fn folders_by_failures(outcome: Verdict, survey_failures: [Failure]) -> List<Tex
   failures = outcome.failed_reads() + survey_failures
   for done, failure in failures {
     invariant every folder: Text {
-      (counts.get(folder) else 0) == failures[..done].count(earlier => earlier.folder() == folder)
+      (counts.get(folder) else 0)
+        == failures[..done].count(earlier => split_path(earlier.path).0 == folder)
     }
 
     invariant every _, count in counts { count > 0 }
