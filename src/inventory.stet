@@ -4,6 +4,7 @@ import io
 import ./draw { Draw }
 import ./faults { DeliveryError, Failure, Fault, never_ran_out_of_files }
 import ./manifest { File, on_disk, split_path }
+import ./same_file { is_same_file }
 
 pub data Inventory {
   faults: Map<Text, Fault> = Map(),  // the listed files that are wrong, by path
@@ -226,7 +227,7 @@ fn unlisted_paths(
       none
     }
 
-    if stat is some(it) and manifest_stat is some(own) and it.is_same_file(own) { continue }
+    if is_same_file(stat, manifest_stat) { continue }
     paths.push(expected.path_of(name) + if stat?.kind == :folder { "/" } else { "" })
   }
 

@@ -4,6 +4,7 @@ import io
 import ./examine { Examined }
 import ./faults { DeliveryError, Fault }
 import ./manifest { Batch, File }
+import ./same_file { is_same_file }
 import ./workers
 
 pub data Row { file: File, fault: Fault }
@@ -139,19 +140,15 @@ fn replace_file<E>(
 // also keeps `is_within` from looking above a path that's gone, which our limits deny and log.
 fn Inputs.is_seen_in_delivery(self, target: Path) -> Bool {
   false_if_unreachable(
-    () => leads_to(@delivery, @delivery_stat) and io.is_within(target, @delivery)
+    () => is_same_file(io.stat(@delivery), @delivery_stat) and io.is_within(target, @delivery)
   )
 }
 
 // Since the check began, the manifest may have been moved, or an edited copy put in its place.
 fn Inputs.is_manifest(self, file: Path) -> Bool {
   found = io.stat(file) else return false
-  if @manifest_stat is some(own) and found.is_same_file(own) { return true }
-  false_if_unreachable(() => leads_to(@manifest, found))
-}
-
-fn leads_to(path: Path, known: io.Stat?) -> Bool {
-  io.stat(path) is some(found) and known is some(own) and found.is_same_file(own)
+  if is_same_file(found, @manifest_stat) { return true }
+  false_if_unreachable(() => is_same_file(io.stat(@manifest), found))
 }
 
 // An input that was moved, or whose disk has died, is no reason to lose the list.
