@@ -1,9 +1,10 @@
 // Takes one batch from its draw to its result.
 import io
 import ./draw { Draw }
-import ./faults { Failure, are_among, never_ran_out_of_files }
+import ./faults { Failure, are_among }
 import ./follow_up { Effort, FollowUp }
 import ./inventory { Inventory }
+import ./open_files { never_ran_out_of_files }
 import ./verdict { Verdict }
 
 pub data Examined { verdict: Verdict, follow_up: FollowUp? }

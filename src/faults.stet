@@ -1,7 +1,6 @@
 // The ways in which a listed file can be wrong.
 import io
 import system { FsError }
-import ./contents
 import ./manifest { File, split_path }
 
 pub type Fault =
@@ -29,12 +28,4 @@ pub spec fn are_among(failures: [Failure], files: [File]) -> Bool {
 pub fn Fault.of_error(error: io.Error) -> Fault {
   reason = DeliveryError.of(error.reason) else fail error
   if reason is :missing { :missing } else { :unreadable(reason) }
-}
-
-// True if no look at the delivery, and no read of it, was refused because too many files are open.
-pub spec fn never_ran_out_of_files() -> Bool {
-  every io.Folder.subfolder failed error { error.reason is not :too_many }
-    and every io.Folder.list_names failed error { error.reason is not :too_many }
-    and every io.Folder.stat failed error { error.reason is not :too_many }
-    and every contents.measure failed error { error.reason is not :too_many }
 }

@@ -7,10 +7,11 @@ import io
 import ./cluster { Comparison, Tally }
 import ./contents
 import ./draw { Draw }
-import ./faults { Failure, are_among, never_ran_out_of_files }
+import ./faults { Failure, are_among }
 import ./higher_folders
 import ./inventory { Inventory }
 import ./manifest { File, split_path }
+import ./open_files { never_ran_out_of_files }
 import ./verdict { Verdict }
 
 pub data Effort { reads_per_folder: Size, most_folders: Size }

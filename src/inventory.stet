@@ -2,8 +2,9 @@
 import cores
 import io
 import ./draw { Draw }
-import ./faults { DeliveryError, Failure, Fault, never_ran_out_of_files }
+import ./faults { DeliveryError, Failure, Fault }
 import ./manifest { File, on_disk, split_path }
+import ./open_files { never_ran_out_of_files }
 import ./same_file { is_same_file }
 
 pub data Inventory {

@@ -4,10 +4,10 @@ import cores
 import io
 import ./draw { Draw, Seed }
 import ./examine
-import ./faults { never_ran_out_of_files }
 import ./follow_up { Effort }
 import ./inventory { Inventory }
 import ./manifest
+import ./open_files { never_ran_out_of_files }
 import ./percent { Percent }
 import ./report
 import ./resend

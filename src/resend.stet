@@ -4,8 +4,8 @@ import io
 import ./examine { Examined }
 import ./faults { DeliveryError, Fault }
 import ./manifest { Batch, File }
+import ./open_files
 import ./same_file { is_same_file }
-import ./workers
 
 pub data Row { file: File, fault: Fault }
 
@@ -91,7 +91,7 @@ pub fn rehearse(file: Path, inputs: Inputs) {
     inputs,
     target => io.is_within(target, inputs.delivery),
     _ => {
-      workers.fail_unless_room_for(files_opened_later, inputs.delivery)
+      open_files.fail_unless_room_for(files_opened_later, inputs.delivery)
       fail Abandoned {}
     },
   ) catch Abandoned(_) {}

@@ -2,8 +2,9 @@
 import io
 import ./contents
 import ./draw { Draw }
-import ./faults { Failure, are_among, never_ran_out_of_files }
+import ./faults { Failure, are_among }
 import ./inventory { Inventory }
+import ./open_files { never_ran_out_of_files }
 
 // How many files were read to reach the verdict, which are the first of the draw, and those of
 // them that failed, in the order read.

@@ -3,8 +3,8 @@
 // Each core opens files of its own as it starts. If it can't, the runtime ends the program at that
 // core's first wait, with exit code 102, and there's no error to catch.
 import cores
-import io
 import ./draw { Draw }
+import ./open_files
 
 const files_per_core = 2  // an epoll and an eventfd
 
@@ -12,7 +12,7 @@ const files_per_core = 2  // an epoll and an eventfd
 pub fn start(delivery_path: Path, draws: [Draw]) {
   count = cores_with_work(draws)
   cores.at_most(count)
-  fail_unless_room_for((count - 1) * files_per_core, delivery_path)
+  open_files.fail_unless_room_for((count - 1) * files_per_core, delivery_path)
   cores.each(count, _ => {})
 }
 
@@ -28,10 +28,4 @@ fn cores_with_work(draws: [Draw]) -> Int {
   }
 
   max(folders.size, draws.size)
-}
-
-// Only opening them tells, since the program may have been started with other files open.
-pub fn fail_unless_room_for(count: Size, delivery_path: Path) {
-  var held = List<io.Folder>()
-  for _ in 0..count { held.push(io.Folder.open_to_read(delivery_path)) }
 }
