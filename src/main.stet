@@ -72,8 +72,6 @@ const could_not_run: u8 = 2
 const unlisted_names: u8 = 3
 const failed_files_accepted: u8 = 4
 
-const open_files_advice: Literal = "try a lower --jobs, or a higher limit (ulimit -n)"
-
 fn Options.tolerance(self) -> Tolerance? {
   Tolerance { rate: try @tolerate, risk: try @supplier_risk }
 }
@@ -243,17 +241,18 @@ fn run(options: Options) -> u8 {
       draws = load_draws(listing.path(), chosen.seed, terms)
       io.write_stdout(report.selection(draws, Terminal.is_terminal(:output)))
     }
-    :check(listing, delivery, chosen) => {
-      return check(listing.path(), delivery.path(), terms, chosen) catch io.Error(problem) {
-        if problem.reason is not :too_many { fail problem }
-
-        // This names no file, since the one that happened to be refused isn't at fault.
-        io.report(could_not_run, "spotcheck: too many files are open: {open_files_advice}")
-      }
-    }
+    :check(listing, delivery, chosen) =>
+      return check(listing.path(), delivery.path(), terms, chosen)
   }
 
   0
+}
+
+fn report_too_many_open(problem: LogLine) -> u8 {
+  io.report(
+    could_not_run,
+    "spotcheck: {problem}: try a lower --jobs, or a higher limit (ulimit -n)",
+  )
 }
 
 fn main() -> u8 {
@@ -265,9 +264,12 @@ fn main() -> u8 {
       manifest.Invalid(problem) => io.report(could_not_run, "spotcheck: bad manifest: {problem}")
       sampling.TooClose(problem) => io.report(could_not_run, "spotcheck: {problem}")
       resend.Unsaved(problem) if problem is :refused(io.Error { reason: :too_many, .. }) =>
-        io.report(could_not_run, "spotcheck: can't save the list: {problem}: {open_files_advice}")
+        report_too_many_open("can't save the list: {problem}")
       resend.Unsaved(problem) =>
         io.report(could_not_run, "spotcheck: can't save the list: {problem}")
+      // This names no file, since the one that happened to be refused isn't at fault.
+      io.Error(problem) if problem.reason is :too_many and options.command is :check(_, _, _) =>
+        report_too_many_open("too many files are open")
       io.Error(problem) => io.report(could_not_run, "spotcheck: {problem}")
     }
   }
