@@ -2,6 +2,7 @@
 import cli
 import cores
 import io
+import ./destination
 import ./draw { Draw, Seed }
 import ./examine
 import ./follow_up { Effort }
@@ -122,14 +123,14 @@ fn judge_all(
   cores.fold(
     List.filled_by(draws.size, index => index),
     :in_order,
-    Judged { totals: Totals {}, list: report.resend_header },
+    Judged { totals: Totals {}, list: resend.header },
     index => (index, examine.examine(delivery, draws[index], stock, effort)),
     (edit so_far, take finished) => {
       (index, examined) = finished
       io.write_stdout(report.batch(draws[index], examined, terms))
       so_far.totals.add(examined)
       if wants_list {
-        so_far.list.add(report.resend_rows(draws[index].batch, examined))
+        so_far.list.add(resend.text_of(draws[index].batch, examined))
       }
     },
   )
@@ -163,21 +164,24 @@ fn check(manifest_path: Path, delivery_path: Path, terms: Terms, options: CheckO
   claim if succeeds { never_ran_out_of_files() }
 
   // The list is saved last, and a check that saves it finishes. One that finishes has saved it.
-  claim before resend.save(_, _, _) { report.summary returned _ and io.write_stdout never failed }
-  claim after resend.save(_, _, _) returned _ { io.write_stdout never called }
-  claim if resend.save returned _ { succeeds }
-  claim if succeeds and options.resend is not none { resend.save returned _ }
+  claim before destination.save(_, _, _) {
+    report.summary returned _ and io.write_stdout never failed
+  }
+
+  claim after destination.save(_, _, _) returned _ { io.write_stdout never called }
+  claim if destination.save returned _ { succeeds }
+  claim if succeeds and options.resend is not none { destination.save returned _ }
 
   // None of the report is printed until the save has been rehearsed.
-  claim before io.write_stdout(_) { options.resend is none or resend.rehearse returned _ }
+  claim before io.write_stdout(_) { options.resend is none or destination.rehearse returned _ }
 
   // It's saved only to the file that the rehearsal allowed.
-  claim before resend.save(saved, _, _) {
-    any resend.rehearse(allowed, _) returned _ { identical(allowed, saved) }
+  claim before destination.save(saved, _, _) {
+    any destination.rehearse(allowed, _) returned _ { identical(allowed, saved) }
   }
 
   // The list is kept out of the very manifest and delivery that are being checked.
-  claim before resend.replace_file(_, inputs, _, _) {
+  claim before destination.replace_file(_, inputs, _, _) {
     identical(inputs.manifest, manifest_path)
       and identical(inputs.delivery, delivery_path)
       and io.stat(manifest_path) returned inputs.manifest_stat
@@ -190,7 +194,7 @@ fn check(manifest_path: Path, delivery_path: Path, terms: Terms, options: CheckO
   // While the manifest is open, no other file can be given its inode, and be refused as FILE.
   needs_holding = options.resend is not none and manifest_stat?.kind == :file
   _held: io.File? = if needs_holding { io.open(manifest_path) } else { none }
-  inputs = resend.Inputs {
+  inputs = destination.Inputs {
     manifest: manifest_path,
     manifest_stat,
     delivery: delivery_path,
@@ -199,7 +203,7 @@ fn check(manifest_path: Path, delivery_path: Path, terms: Terms, options: CheckO
 
   draws = load_draws(manifest_path, options.seed, terms)
   workers.start(delivery_path, draws)
-  if options.resend is some(file) { resend.rehearse(file.path(), inputs) }
+  if options.resend is some(file) { destination.rehearse(file.path(), inputs) }
 
   io.write_stdout(report.heading(options.seed, terms))
   stock = Inventory.of(delivery, draws, manifest_stat)
@@ -208,7 +212,7 @@ fn check(manifest_path: Path, delivery_path: Path, terms: Terms, options: CheckO
     judge_all(delivery, draws, stock, effort, terms, options.resend is not none)
 
   io.write_stdout(report.summary(totals, stock, terms))
-  if options.resend is some(file) { resend.save(file.path(), inputs, list) }
+  if options.resend is some(file) { destination.save(file.path(), inputs, list) }
 
   if totals.rejected > 0 { return some_rejected }
   if totals.failed_in_accepted > 0 { return failed_files_accepted }
@@ -230,7 +234,7 @@ fn run(options: Options) -> u8 {
   }
 
   // Only a check with --resend writes a file.
-  claim before resend.replace_file(_, _, _, _) {
+  claim before destination.replace_file(_, _, _, _) {
     options.command is :check(_, _, chosen) and chosen.resend is not none
   }
 
@@ -256,16 +260,16 @@ fn report_too_many_open(problem: LogLine) -> u8 {
 }
 
 fn main() -> u8 {
-  claim never uses files except [files.read, resend.replace_file]
+  claim never uses files except [files.read, destination.replace_file]
 
   options = cli.read<Options>("spotcheck") catch e { return cli.report(e) }
   run(options) catch e {
     match e {
       manifest.Invalid(problem) => io.report(could_not_run, "spotcheck: bad manifest: {problem}")
       sampling.TooClose(problem) => io.report(could_not_run, "spotcheck: {problem}")
-      resend.Unsaved(problem) if problem is :refused(io.Error { reason: :too_many, .. }) =>
+      destination.Unsaved(problem) if problem is :refused(io.Error { reason: :too_many, .. }) =>
         report_too_many_open("can't save the list: {problem}")
-      resend.Unsaved(problem) =>
+      destination.Unsaved(problem) =>
         io.report(could_not_run, "spotcheck: can't save the list: {problem}")
       // This names no file, since the one that happened to be refused isn't at fault.
       io.Error(problem) if problem.reason is :too_many and options.command is :check(_, _, _) =>

@@ -8,7 +8,6 @@ import ./faults { Failure, Fault }
 import ./follow_up { FollowUp }
 import ./inventory { Inventory }
 import ./manifest { Batch, split_path }
-import ./resend
 import ./sampling { Plan }
 import ./terms { Terms }
 import ./totals { Totals }
@@ -48,26 +47,7 @@ pub fn selection(draws: [Draw], is_for_terminal: Bool) -> Text {
   rows.take_text()
 }
 
-pub const resend_header = "batch,path,size,crc32,problem\n"
-
-// One batch's part of the list that --resend saves, which is itself a manifest.
-pub fn resend_rows(listed: Batch, examined: Examined) -> Text {
-  var rows = list_writer()
-  for row in resend.rows(listed, examined) {
-    file = row.file
-    rows.write_row([
-      listed.name,
-      file.path,
-      "{file.size}",
-      file.checksum.hex(8),
-      describe(row.fault),
-    ])
-  }
-
-  rows.take_text()
-}
-
-fn list_writer() -> csv.Writer { csv.Writer.for_programs(',', line_ending: :lf) }
+pub fn list_writer() -> csv.Writer { csv.Writer.for_programs(',', line_ending: :lf) }
 
 pub fn heading(seed: Seed, terms: Terms) -> Text {
   share = if terms.damage.parts == 0 { "any" } else { "{terms.damage} or more" }
@@ -210,7 +190,7 @@ fn by_folder(failures: [Failure], indent: Str = "  ") -> Text {
 
 fn line(failure: Failure) -> Text { "{printable(failure.path)}: {describe(failure.fault)}\n" }
 
-fn describe(fault: Fault) -> Text {
+pub fn describe(fault: Fault) -> Text {
   match fault {
     :missing => "missing"
     :not_a_file => "not a regular file"

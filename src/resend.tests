@@ -1,110 +1,62 @@
-import system { FakeDisk }
+import ./faults { Failure }
+import ./follow_up { FollowUp }
+import ./verdict { Sampled, Verdict }
 
-// The delivery is d, and the links lead into it and out of it.
-fn lay_out() {
-  for folder in ["d/reel", "lists"] { io.make_folders(system.any_path(folder)) }
-  io.save("d/reel/1.tif", "a page")
-  io.save("m.csv", "the manifest")
-  io.save("lists/old.csv", "an older list")
-  for (link, target) in [
-    ("to_reel", "d/reel"),
-    ("to_page", "d/reel/1.tif"),
-    ("to_new_page", "d/reel/2.tif"),
-    ("to_link", "to_new_page"),
-    ("to_delivery", "d"),
-    ("to_old_list", "lists/old.csv"),
-    ("to_new_list", "lists/new.csv"),
-  ] {
-    file_details.make_symlink(system.any_path(target), system.any_path(link))
+fn batch_of(name: Str, paths: [Text]) -> Batch {
+  Batch { name, files: paths.map(path => File { path, size: 1000, checksum: 0x47ac21 }) }
+}
+
+fn missing(paths: [Text]) -> List<Failure> { paths.map(path => Failure { path, fault: :missing }) }
+
+test "the list has the failures of any verdict and of its follow-up, in the manifest's figures" {
+  first = [Failure { path: "3", fault: :wrong_size(4, 1000) }]
+  later = [Failure { path: "1", fault: :wrong_checksum(0xa1b2c3d, 0x47ac21) }]
+  sampled = Sampled { reads: 1, failures: first }
+  examined = Examined {
+    verdict: each(Verdict.accepted(sampled), :failed_sample(sampled), :failed_inventory(first)),
+    follow_up: FollowUp {
+      reads: 2,
+      failures: later,
+      higher_clusters: [],
+      suspects: [],
+      suspects_left_out: 0,
+    },
   }
+
+  expect text_of(batch_of("b", ["3", "2", "1"]), examined) == """
+    b,1,1000,0047ac21,"CRC-32 is 0a1b2c3d, not 0047ac21"
+    b,3,1000,0047ac21,"size is 4, not 1,000"
+
+    """
 }
 
-fn inputs_of(delivery: Path) -> Inputs {
-  Inputs {
-    manifest: "m.csv",
-    manifest_stat: io.stat("m.csv"),
-    delivery,
-    delivery_stat: io.stat(delivery),
-  }
+test "a batch with no failure adds nothing to the list" {
+  examined = Examined { verdict: :accepted(Sampled { reads: 1, failures: [] }), follow_up: none }
+  expect text_of(batch_of("b", ["1", "2"]), examined) == ""
 }
 
-with Fs, Disk, FileInfo, FileControl = FakeDisk.new()
-
-test "a rehearsal changes no file, and a save changes only the one that FILE leads to" {
-  lay_out()
-  (file, target) = each(
-    ("lists/old.csv", "lists/old.csv"),
-    ("lists/new.csv", "lists/new.csv"),
-    ("d.csv", "d.csv"),
-    ("d/../again.csv", "again.csv"),
-    ("/here/again.csv", "again.csv"),
-    ("to_old_list", "lists/old.csv"),
-    ("to_new_list", "lists/new.csv"),
-  )
-  var expected = copy Fs.files
-  rehearse(system.any_path(file), inputs_of("d"))
-  expect Fs.files == expected
-
-  save(system.any_path(file), inputs_of("d"), "new")
-  expected[target] = "new"
-  expect Fs.files == expected
+test "the list is in the byte order of whole paths, and not by folder as the report is" {
+  paths: List<Text> = [
+    "B",
+    "a-b/1",
+    "a/10",
+    "a/2",
+    "a/b/1",
+    "a/c",
+    "a0",
+    "z",
+    "é",
+    "\u{ff5e}",
+    "😀",
+  ]
+  examined = Examined { verdict: :failed_inventory(missing(paths.reversed())), follow_up: none }
+  expect text_of(batch_of("b", paths.reversed()), examined)
+    == paths.map(path => "b,{path},1000,0047ac21,missing\n").join("")
 }
 
-test "no spelling of a path and no link gets a list into the delivery" {
-  lay_out()
-  name = each(
-    "d/again.csv",
-    "d/reel/1.tif",
-    "./d/again.csv",
-    "/here/d/again.csv",
-    "lists/../d/again.csv",
-    "to_reel/again.csv",
-    "to_reel/../again.csv",
-    "to_page",
-    "to_new_page",
-    "to_link",
-    "to_delivery/again.csv",
-  )
-  (file, delivery) = (system.any_path(name), system.any_path(each("d", "d/", "to_delivery", ".")))
-  changes = Fs.changes_tried
-  expect rehearse(file, inputs_of(delivery)) fails Unsaved.in_delivery(name)
-  expect save(file, inputs_of(delivery), "new") fails Unsaved.in_delivery(name)
-  expect Fs.changes_tried == changes
-}
-
-test "a disk that ignores case gets no list into the delivery" {
-  Fs.ignores_case = true
-  lay_out()
-  expect rehearse("D/again.csv", inputs_of("d")) fails Unsaved.in_delivery("D/again.csv")
-}
-
-test "a rehearsal refuses a place where no list could be saved, by the name that it was given" {
-  lay_out()
-  file_details.chmod("lists", 0o500)
-  (name, reason) = each(
-    ("nowhere/again.csv", system.FsError.missing),
-    ("lists/old.csv/again.csv", :not_folder),
-    ("lists", :is_folder),
-    ("lists/old.csv", :denied),
-    ("to_new_list", :denied),
-  )
-  file = system.any_path(name)
-  expect rehearse(file, inputs_of("d")) fails Unsaved.refused(io.error(file, reason))
-}
-
-test "a full disk leaves the older list" {
-  lay_out()
-  before = copy Fs.files
-  Fs.free_bytes = 2
-  expect save("lists/old.csv", inputs_of("d"), "new") fails Unsaved.refused(
-    io.error("lists/old.csv", :full)
-  )
-  expect Fs.files == before
-}
-
-test "a copy of the manifest may be replaced" {
-  lay_out()
-  file_details.copy_with_times("m.csv", "lists/old.csv")
-  save("lists/old.csv", inputs_of("d"), "new")
-  expect io.read_text("lists/old.csv") == "new" and io.read_text("m.csv") == "the manifest"
+test "the list gives a name exactly, and quotes it only if it has to" {
+  (name, cell) =
+    each(("=1+1", "=1+1"), (" a\u{1b} ", " a\u{1b} "), ("a, \"b\"\tc", "\"a, \"\"b\"\"\tc\""))
+  examined = Examined { verdict: :failed_inventory(missing([name])), follow_up: none }
+  expect text_of(batch_of(name, [name]), examined) == "{cell},{cell},1000,0047ac21,missing\n"
 }
