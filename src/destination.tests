@@ -19,13 +19,12 @@ fn lay_out() {
   }
 }
 
-fn inputs_of(delivery: Path) -> Inputs {
-  Inputs {
-    manifest: "m.csv",
-    manifest_stat: io.stat("m.csv"),
-    delivery,
-    delivery_stat: io.stat(delivery),
-  }
+fn destination(file: Path, delivery: Path = "d") -> Destination {
+  Destination(
+    file,
+    Input { path: "m.csv", stat: io.stat("m.csv") },
+    Input { path: delivery, stat: io.stat(delivery) },
+  )
 }
 
 with Fs, Disk, FileInfo, FileControl = FakeDisk.new()
@@ -42,10 +41,10 @@ test "a rehearsal changes no file, and a save changes only the one that FILE lea
     ("to_new_list", "lists/new.csv"),
   )
   var expected = copy Fs.files
-  rehearse(system.any_path(file), inputs_of("d"))
+  destination(system.any_path(file)).rehearse()
   expect Fs.files == expected
 
-  save(system.any_path(file), inputs_of("d"), "new")
+  destination(system.any_path(file)).save("new")
   expected[target] = "new"
   expect Fs.files == expected
 }
@@ -67,15 +66,15 @@ test "no spelling of a path and no link gets a list into the delivery" {
   )
   (file, delivery) = (system.any_path(name), system.any_path(each("d", "d/", "to_delivery", ".")))
   changes = Fs.changes_tried
-  expect rehearse(file, inputs_of(delivery)) fails Unsaved.in_delivery(name)
-  expect save(file, inputs_of(delivery), "new") fails Unsaved.in_delivery(name)
+  expect destination(file, delivery).rehearse() fails Unsaved.in_delivery(name)
+  expect destination(file, delivery).save("new") fails Unsaved.in_delivery(name)
   expect Fs.changes_tried == changes
 }
 
 test "a disk that ignores case gets no list into the delivery" {
   Fs.ignores_case = true
   lay_out()
-  expect rehearse("D/again.csv", inputs_of("d")) fails Unsaved.in_delivery("D/again.csv")
+  expect destination("D/again.csv").rehearse() fails Unsaved.in_delivery("D/again.csv")
 }
 
 test "a rehearsal refuses a place where no list could be saved, by the name that it was given" {
@@ -89,14 +88,14 @@ test "a rehearsal refuses a place where no list could be saved, by the name that
     ("to_new_list", :denied),
   )
   file = system.any_path(name)
-  expect rehearse(file, inputs_of("d")) fails Unsaved.refused(io.error(file, reason))
+  expect destination(file).rehearse() fails Unsaved.refused(io.error(file, reason))
 }
 
 test "a full disk leaves the older list" {
   lay_out()
   before = copy Fs.files
   Fs.free_bytes = 2
-  expect save("lists/old.csv", inputs_of("d"), "new") fails Unsaved.refused(
+  expect destination("lists/old.csv").save("new") fails Unsaved.refused(
     io.error("lists/old.csv", :full)
   )
   expect Fs.files == before
@@ -105,6 +104,6 @@ test "a full disk leaves the older list" {
 test "a copy of the manifest may be replaced" {
   lay_out()
   file_details.copy_with_times("m.csv", "lists/old.csv")
-  save("lists/old.csv", inputs_of("d"), "new")
+  destination("lists/old.csv").save("new")
   expect io.read_text("lists/old.csv") == "new" and io.read_text("m.csv") == "the manifest"
 }

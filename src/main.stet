@@ -2,7 +2,7 @@
 import cli
 import cores
 import io
-import ./destination
+import ./destination { Destination, Input, Unsaved }
 import ./draw { Draw, Seed }
 import ./examine
 import ./follow_up { Effort }
@@ -164,46 +164,40 @@ fn check(manifest_path: Path, delivery_path: Path, terms: Terms, options: CheckO
   claim if succeeds { never_ran_out_of_files() }
 
   // The list is saved last, and a check that saves it finishes. One that finishes has saved it.
-  claim before destination.save(_, _, _) {
-    report.summary returned _ and io.write_stdout never failed
-  }
-
-  claim after destination.save(_, _, _) returned _ { io.write_stdout never called }
-  claim if destination.save returned _ { succeeds }
-  claim if succeeds and options.resend is not none { destination.save returned _ }
+  claim before Destination.save(_, _) { report.summary returned _ and io.write_stdout never failed }
+  claim after Destination.save(_, _) returned _ { io.write_stdout never called }
+  claim if Destination.save returned _ { succeeds }
+  claim if succeeds and options.resend is not none { Destination.save returned _ }
 
   // None of the report is printed until the save has been rehearsed.
-  claim before io.write_stdout(_) { options.resend is none or destination.rehearse returned _ }
+  claim before io.write_stdout(_) { options.resend is none or Destination.rehearse returned _ }
 
   // It's saved only to the file that the rehearsal allowed.
-  claim before destination.save(saved, _, _) {
-    any destination.rehearse(allowed, _) returned _ { identical(allowed, saved) }
+  claim before Destination.save(saved, _) {
+    any Destination.rehearse(allowed) returned _ { identical(allowed, saved) }
   }
 
   // The list is kept out of the very manifest and delivery that are being checked.
-  claim before destination.replace_file(_, inputs, _, _) {
-    identical(inputs.manifest, manifest_path)
-      and identical(inputs.delivery, delivery_path)
-      and io.stat(manifest_path) returned inputs.manifest_stat
+  claim before Destination.rehearse(place) {
+    identical(place.manifest.path, manifest_path)
+      and identical(place.delivery.path, delivery_path)
+      and io.stat(manifest_path) returned place.manifest.stat
   }
 
   if options.jobs is some(jobs) { cores.at_most(jobs) }
   delivery = io.Folder.open_to_read(delivery_path)
   manifest_stat = io.stat(manifest_path)
-
-  // While the manifest is open, no other file can be given its inode, and be refused as FILE.
-  needs_holding = options.resend is not none and manifest_stat?.kind == :file
-  _held: io.File? = if needs_holding { io.open(manifest_path) } else { none }
-  inputs = destination.Inputs {
-    manifest: manifest_path,
-    manifest_stat,
-    delivery: delivery_path,
-    delivery_stat: delivery.stat(),
-  }
+  place = options.resend.map(
+    file => Destination(
+      file.path(),
+      Input { path: manifest_path, stat: manifest_stat },
+      Input { path: delivery_path, stat: delivery.stat() },
+    )
+  )
 
   draws = load_draws(manifest_path, options.seed, terms)
   workers.start(delivery_path, draws)
-  if options.resend is some(file) { destination.rehearse(file.path(), inputs) }
+  if place is some(it) { it.rehearse() }
 
   io.write_stdout(report.heading(options.seed, terms))
   stock = Inventory.of(delivery, draws, manifest_stat)
@@ -212,7 +206,7 @@ fn check(manifest_path: Path, delivery_path: Path, terms: Terms, options: CheckO
     judge_all(delivery, draws, stock, effort, terms, options.resend is not none)
 
   io.write_stdout(report.summary(totals, stock, terms))
-  if options.resend is some(file) { destination.save(file.path(), inputs, list) }
+  if place is some(it) { it.save(list) }
 
   if totals.rejected > 0 { return some_rejected }
   if totals.failed_in_accepted > 0 { return failed_files_accepted }
@@ -234,7 +228,7 @@ fn run(options: Options) -> u8 {
   }
 
   // Only a check with --resend writes a file.
-  claim before destination.replace_file(_, _, _, _) {
+  claim before io.save_with(_, _, _) {
     options.command is :check(_, _, chosen) and chosen.resend is not none
   }
 
@@ -260,17 +254,16 @@ fn report_too_many_open(problem: LogLine) -> u8 {
 }
 
 fn main() -> u8 {
-  claim never uses files except [files.read, destination.replace_file]
+  claim never uses files except [files.read, Destination.rehearse, Destination.save]
 
   options = cli.read<Options>("spotcheck") catch e { return cli.report(e) }
   run(options) catch e {
     match e {
       manifest.Invalid(problem) => io.report(could_not_run, "spotcheck: bad manifest: {problem}")
       sampling.TooClose(problem) => io.report(could_not_run, "spotcheck: {problem}")
-      destination.Unsaved(problem) if problem is :refused(io.Error { reason: :too_many, .. }) =>
+      Unsaved(problem) if problem is :refused(io.Error { reason: :too_many, .. }) =>
         report_too_many_open("can't save the list: {problem}")
-      destination.Unsaved(problem) =>
-        io.report(could_not_run, "spotcheck: can't save the list: {problem}")
+      Unsaved(problem) => io.report(could_not_run, "spotcheck: can't save the list: {problem}")
       // This names no file, since the one that happened to be refused isn't at fault.
       io.Error(problem) if problem.reason is :too_many and options.command is :check(_, _, _) =>
         report_too_many_open("too many files are open")
