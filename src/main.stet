@@ -11,7 +11,7 @@ import ./manifest
 import ./open_files { never_ran_out_of_files }
 import ./percent { Percent }
 import ./report
-import ./resend
+import ./resend { ResendList }
 import ./sampling
 import ./terms { Risk, Terms, Tolerance }
 import ./totals { Totals }
@@ -77,6 +77,10 @@ fn Options.tolerance(self) -> Tolerance? {
   Tolerance { rate: try @tolerate, risk: try @supplier_risk }
 }
 
+fn CheckOptions.effort(self) -> Effort {
+  Effort { reads_per_folder: @follow_up, most_folders: @folders }
+}
+
 fn load_draws(manifest_path: Path, seed: Seed, terms: Terms) -> List<Draw> {
   // Every batch of the manifest is drawn, with this seed and these terms.
   claim if succeeds {
@@ -102,19 +106,20 @@ spec fn was_any_accepted_with_failures() -> Bool {
   }
 }
 
-// `list` is the text of the list of files to send again, if one was asked for.
-data Judged { totals: Totals, list: Text }
+data Judged { totals: Totals, list: ResendList? }
 
 // Prints each batch as soon as it and those before it are decided, since a run can take hours.
+// If there's a list, it gets each batch's failed files.
 fn judge_all(
   delivery: io.Folder,
   draws: [Draw],
   stock: Inventory,
   effort: Effort,
   terms: Terms,
-  wants_list: Bool,
+  take list: ResendList?,
 ) -> Judged {
   claim if succeeds { examine.examine.calls.size == draws.size }
+  claim if succeeds { (result.list is none) == (old list is none) }
   claim if succeeds { (result.totals.rejected > 0) == was_any_rejected() }
   claim if succeeds {
     (result.totals.failed_in_accepted > 0) == was_any_accepted_with_failures()
@@ -123,15 +128,13 @@ fn judge_all(
   cores.fold(
     List.filled_by(draws.size, index => index),
     :in_order,
-    Judged { totals: Totals {}, list: resend.header },
+    Judged { totals: Totals {}, list },
     index => (index, examine.examine(delivery, draws[index], stock, effort)),
     (edit so_far, take finished) => {
       (index, examined) = finished
       io.write_stdout(report.batch(draws[index], examined, terms))
       so_far.totals.add(examined)
-      if wants_list {
-        so_far.list.add(resend.text_of(draws[index].batch, examined))
-      }
+      so_far.list?.add(draws[index].batch, examined)
     },
   )
 }
@@ -187,27 +190,27 @@ fn check(manifest_path: Path, delivery_path: Path, terms: Terms, options: CheckO
   if options.jobs is some(jobs) { cores.at_most(jobs) }
   delivery = io.Folder.open_to_read(delivery_path)
   manifest_stat = io.stat(manifest_path)
-  place = options.resend.map(
-    file => Destination(
+  list = options.resend.map(
+    file => ResendList(
       file.path(),
-      Input { path: manifest_path, stat: manifest_stat },
-      Input { path: delivery_path, stat: delivery.stat() },
+      manifest: Input { path: manifest_path, stat: manifest_stat },
+      delivery: Input { path: delivery_path, stat: delivery.stat() },
     )
   )
 
   draws = load_draws(manifest_path, options.seed, terms)
   workers.start(delivery_path, draws)
-  if place is some(it) { it.rehearse() }
+  list?.rehearse()
 
   io.write_stdout(report.heading(options.seed, terms))
   stock = Inventory.of(delivery, draws, manifest_stat)
-  effort = Effort { reads_per_folder: options.follow_up, most_folders: options.folders }
-  Judged { totals, list } =
-    judge_all(delivery, draws, stock, effort, terms, options.resend is not none)
+  judged = judge_all(delivery, draws, stock, options.effort(), terms, list)
+  io.write_stdout(report.summary(judged.totals, stock, terms))
+  judged.list?.save()
+  exit_code(judged.totals, stock)
+}
 
-  io.write_stdout(report.summary(totals, stock, terms))
-  if place is some(it) { it.save(list) }
-
+fn exit_code(totals: Totals, stock: Inventory) -> u8 {
   if totals.rejected > 0 { return some_rejected }
   if totals.failed_in_accepted > 0 { return failed_files_accepted }
   if stock.unlisted.is_empty() { 0 } else { unlisted_names }

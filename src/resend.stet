@@ -1,13 +1,27 @@
 // The list of files to ask the supplier for again, which is itself a manifest.
+import ./destination { Destination, Input }
 import ./examine { Examined }
 import ./faults { Fault }
 import ./manifest { Batch, File }
 import ./report
 
-pub const header = "batch,path,size,crc32,problem\n"
+const header = "batch,path,size,crc32,problem\n"
+
+pub type ResendList { destination: Destination, text: Text }
+
+pub fn ResendList.new(file: Path, manifest: Input, delivery: Input) -> ResendList {
+  ResendList { destination: Destination(file, manifest, delivery), text: header }
+}
+
+pub fn ResendList.add(edit self, batch: Batch, examined: Examined) {
+  @text.add(text_of(batch, examined))
+}
+
+pub fn ResendList.rehearse(self) { @destination.rehearse() }
+pub fn ResendList.save(self) { @destination.save(@text) }
 
 // One batch's part of the list.
-pub fn text_of(batch: Batch, examined: Examined) -> Text {
+fn text_of(batch: Batch, examined: Examined) -> Text {
   var writer = report.list_writer()
   for row in rows(batch, examined) {
     file = row.file
