@@ -1,4 +1,5 @@
 """Helpers for the scripts that run the built program, which $PROGRAM names."""
+import itertools
 import os
 import re
 import subprocess
@@ -21,23 +22,34 @@ def write(path, contents):
         file.write(contents)
 
 
+def row(batch, path, contents=b""):
+    """Returns a manifest's row for a file with these contents."""
+    return batch, path, len(contents), zlib.crc32(contents)
+
+
+def write_manifest(rows, name="manifest.csv"):
+    """Each row is a batch, a path, a size and a checksum. Nothing is quoted."""
+    with open(name, "w", encoding="utf-8", newline="") as manifest:
+        manifest.write("batch,path,size,crc32\n")
+        manifest.writelines(f"{batch},{path},{size},{crc:08x}\n" for batch, path, size, crc in rows)
+
+
 def deliver(batches, reels, pages, contents=b"a scanned page"):
     """Writes manifest.csv and a sound delivery, with paths such as b0/reel0/0.tif."""
-    size_and_checksum = f"{len(contents)},{zlib.crc32(contents):08x}"
-    with open("manifest.csv", "w") as manifest:
-        print("batch,path,size,crc32", file=manifest)
-        for batch in range(batches):
-            for reel in range(reels):
-                os.makedirs(f"delivery/b{batch}/reel{reel}")
-                for page in range(pages):
-                    path = f"b{batch}/reel{reel}/{page}.tif"
-                    write(path, contents)
-                    print(f"b{batch},{path},{size_and_checksum}", file=manifest)
+    def write_files():
+        for batch, reel in itertools.product(range(batches), range(reels)):
+            os.makedirs(f"delivery/b{batch}/reel{reel}")
+            for page in range(pages):
+                path = f"b{batch}/reel{reel}/{page}.tif"
+                write(path, contents)
+                yield row(f"b{batch}", path, contents)
+
+    write_manifest(write_files())
 
 
 def listed_paths(manifest):
     with open(manifest) as rows:
-        return [row.split(",")[1] for row in rows][1:]
+        return [line.split(",")[1] for line in rows][1:]
 
 
 def check_at_scale(batches):
@@ -45,8 +57,8 @@ def check_at_scale(batches):
     deliver(batches, reels=20, pages=500, contents=b"")
     os.remove("delivery/b0/reel3/7.tif")
     with open("manifest.csv") as sound, open("changed.csv", "w") as changed:
-        for row in sound:
-            changed.write(row.replace(",00000000", ",00000001") if ",b1/reel5/" in row else row)
+        for line in sound:
+            changed.write(line.replace(",00000000", ",00000001") if ",b1/reel5/" in line else line)
     os.rename("changed.csv", "manifest.csv")
 
     start = time.monotonic()

@@ -4,17 +4,14 @@ import os
 import sys
 
 sys.dont_write_bytecode = True
-from deliveries import check, write
+from deliveries import check, write, write_manifest
 
 TERMS = ["--damage", "0%", "--risk", "0%", "--seed", "1"]
 
 
 def check_rejected(paths, *options):
     """Lists the paths as one batch, with a checksum that no empty file has."""
-    with open("manifest.csv", "w") as manifest:
-        print("batch,path,size,crc32", file=manifest)
-        for path in paths:
-            print(f"b,{path},0,00000001", file=manifest)
+    write_manifest(("b", path, 0, 1) for path in paths)
 
     # Each of these takes a few seconds at most.
     result = check(*TERMS, *options, timeout=30)

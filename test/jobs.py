@@ -2,19 +2,21 @@
 """Watches which files the program has open, to see that it keeps to --jobs 1."""
 import os
 import subprocess
+import sys
 import zlib
+
+sys.dont_write_bytecode = True
+from deliveries import write_manifest
 
 BATCHES, SIZE = 8, 100_000_000
 
 # The files are all holes, so they take a while to read but no room.
 os.mkdir("delivery")
 checksum = zlib.crc32(bytes(SIZE))
-with open("manifest.csv", "w") as manifest:
-    print("batch,path,size,crc32", file=manifest)
-    for batch in range(BATCHES):
-        with open(f"delivery/{batch}.tif", "wb") as file:
-            file.truncate(SIZE)
-        print(f"b{batch},{batch}.tif,{SIZE},{checksum:08x}", file=manifest)
+write_manifest((f"b{batch}", f"{batch}.tif", SIZE, checksum) for batch in range(BATCHES))
+for batch in range(BATCHES):
+    with open(f"delivery/{batch}.tif", "wb") as file:
+        file.truncate(SIZE)
 
 
 def open_scans(process):

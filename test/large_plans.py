@@ -3,14 +3,14 @@
 import sys
 
 sys.dont_write_bytecode = True
-from deliveries import run
+from deliveries import row, run, write_manifest
 
 
 def list_batches(sizes):
-    with open("manifest.csv", "w") as manifest:
-        print("batch,path,size,crc32", file=manifest)
-        for batch, size in enumerate(sizes):
-            manifest.writelines(f"b{batch},{batch}/{page},0,00000000\n" for page in range(size))
+    write_manifest(
+        row(f"b{batch}", f"{batch}/{page}")
+        for batch, size in enumerate(sizes) for page in range(size)
+    )
 
 
 def plan(damage, risk, tolerate, supplier_risk):

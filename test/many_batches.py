@@ -2,10 +2,9 @@
 """Checks that each of thousands of batches gets its own verdict, and that none is left out."""
 import os
 import sys
-import zlib
 
 sys.dont_write_bytecode = True
-from deliveries import check, run, write
+from deliveries import check, row, run, write, write_manifest
 
 # Every file is sampled. The first batch is large, and only the last is damaged.
 TERMS = ["--damage", "0%", "--risk", "0%", "--seed", "1"]
@@ -14,11 +13,9 @@ rows = [("large", f"large{page}") for page in range(COUNT)]
 rows += [(f"b{batch}", f"{batch}") for batch in range(COUNT)]
 
 os.mkdir("delivery")
-with open("manifest.csv", "w") as manifest:
-    print("batch,path,size,crc32", file=manifest)
-    for batch, path in rows:
-        write(path, b"x")
-        print(f"{batch},{path},1,{zlib.crc32(b'x'):08x}", file=manifest)
+write_manifest(row(batch, path, b"x") for batch, path in rows)
+for _, path in rows:
+    write(path, b"x")
 write(f"{COUNT - 1}", b"y")
 
 selection = run("select", "manifest.csv", *TERMS).stdout.splitlines()[1:]

@@ -4,7 +4,11 @@ import itertools
 import os
 import socket
 import subprocess
+import sys
 import tempfile
+
+sys.dont_write_bytecode = True
+from deliveries import write_manifest
 
 TOP = os.getcwd()
 LIST = 'batch,path,size,crc32,problem\nx,a,0,00000001,"CRC-32 is 00000000, not 00000001"\n'
@@ -14,8 +18,7 @@ def check_during(change, manifest):
     """Runs the shell line `change` before the report ends. Returns the exit code and the errors."""
     os.chdir(tempfile.mkdtemp(dir=TOP))
     os.makedirs("in/d")
-    with open(manifest, "w") as rows:
-        rows.write("batch,path,size,crc32\nx,a,0,00000001\n")
+    write_manifest([("x", "a", 0, 1)], manifest)
 
     # The long names make the report's last part too long for the socket, so the check waits there.
     for name in ["a", *(f"{number:0200}" for number in range(2000))]:

@@ -9,7 +9,7 @@ import sys
 import zlib
 
 sys.dont_write_bytecode = True
-from deliveries import deliver, write
+from deliveries import deliver, write, write_manifest
 
 ADVICE = "spotcheck: too many files are open: try a lower --jobs, or a higher limit (ulimit -n)\n"
 EVERY_FILE = ["--damage", "0%", "--risk", "0%"]
@@ -62,20 +62,17 @@ START, SIZE = b"x" * 500_000, 20_000_000
 checksum = zlib.crc32(START.ljust(SIZE, b"\0"))
 os.makedirs("flat/delivery")
 os.chdir("flat")
-with open("manifest.csv", "w") as manifest:
-    print("batch,path,size,crc32", file=manifest)
-    for number in range(8 * 3):
-        with open(f"delivery/{number}.tif", "wb") as file:
-            file.write(START)
-            file.truncate(SIZE)
-            os.fsync(file)
-        print(f"b{number // 3},{number}.tif,{SIZE},{checksum:08x}", file=manifest)
+write_manifest((f"b{number // 3}", f"{number}.tif", SIZE, checksum) for number in range(8 * 3))
+for number in range(8 * 3):
+    with open(f"delivery/{number}.tif", "wb") as file:
+        file.write(START)
+        file.truncate(SIZE)
+        os.fsync(file)
 for jobs in "2", "4":
     try_each_limit(0, *EVERY_FILE, "--jobs", jobs)
 
 # One batch in one folder has work for one core, so it needs no open files for the others.
-with open("manifest.csv", "w") as manifest:
-    print(f"batch,path,size,crc32\nb,0.tif,{SIZE},{checksum:08x}", file=manifest)
+write_manifest([("b", "0.tif", SIZE, checksum)])
 for limit in range(1, 16):
     one, four = (check_with_limit((limit, limit), [*EVERY_FILE, "--jobs", jobs]) for jobs in "14")
     assert (four.returncode, four.stdout) == (one.returncode, one.stdout), (limit, four)

@@ -4,10 +4,9 @@ import os
 import random
 import re
 import sys
-import zlib
 
 sys.dont_write_bytecode = True
-from deliveries import check, write
+from deliveries import check, row, write, write_manifest
 
 PATHS = [
     f"g/reel{reel:02}/issue{issue:03}/{page}.tif"
@@ -17,10 +16,7 @@ PATHS = [
 
 def list_as_damaged(damaged):
     """Writes the manifest, with the wrong checksum for these paths."""
-    with open("manifest.csv", "w") as manifest:
-        print("batch,path,size,crc32", file=manifest)
-        for path in PATHS:
-            print(f"g,{path},1,{zlib.crc32(b'y' if path in damaged else b'x'):08x}", file=manifest)
+    write_manifest(row("g", path, b"y" if path in damaged else b"x") for path in PATHS)
 
 
 def higher_clusters(seed):

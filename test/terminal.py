@@ -7,7 +7,7 @@ import sys
 import tty
 
 sys.dont_write_bytecode = True
-from deliveries import write
+from deliveries import row, write, write_manifest
 
 # This sets the clipboard, clears the screen, starts a line and reverses the text.
 NAME = "a\x1b]52;c;eA==\x07\x9b2J\f\v\u202ez"
@@ -31,10 +31,9 @@ def on_terminal(command):
 
 os.mkdir("delivery")
 write(NAME + "\r\nunlisted", b"")
-row = f'"{NAME}","{NAME}",0,00000000\n'
-for name, rows in [("once.csv", row), ("twice.csv", row + row)]:
-    with open(name, "w", encoding="utf-8", newline="") as manifest:
-        manifest.write("batch,path,size,crc32\n" + rows)
+quoted = row(f'"{NAME}"', f'"{NAME}"')
+write_manifest([quoted], "once.csv")
+write_manifest([quoted, quoted], "twice.csv")
 
 assert on_terminal("select once.csv --seed 1") == f"batch,path\n{SHOWN},{SHOWN}\n"
 for manifest in ["once.csv", "twice.csv"]:

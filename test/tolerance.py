@@ -8,7 +8,7 @@ import sys
 from fractions import Fraction
 
 sys.dont_write_bytecode = True
-from deliveries import check, deliver, run, write
+from deliveries import check, deliver, row, run, write, write_manifest
 
 
 def options(*percents):
@@ -43,9 +43,7 @@ for _ in range(300):
     tolerate = max(damage - rng.choice([1, 5, 20, 50]), 0)
     risk, supplier_risk = (rng.choice([0, 1, 5, 10, 50, 99]) for _ in range(2))
     terms = damage, risk, tolerate, supplier_risk
-    with open("manifest.csv", "w") as manifest:
-        print("batch,path,size,crc32", file=manifest)
-        manifest.writelines(f"b,{page},0,00000000\n" for page in range(files))
+    write_manifest(row("b", page) for page in range(files))
 
     size, allowance = model_plan(files, *terms)
     result = run("plan", "manifest.csv", *options(*terms))
