@@ -1,20 +1,61 @@
 """Helpers for the scripts that run the built program, which $PROGRAM names."""
+import contextlib
 import itertools
 import os
 import re
+import resource
+import signal
+import socket
 import subprocess
 import time
 import zlib
 
-
-def run(*arguments, timeout=60):
-    return subprocess.run(
-        [os.environ["PROGRAM"], *arguments], capture_output=True, text=True, timeout=timeout
-    )
+ADVICE = "too many files are open: try a lower --jobs, or a higher limit (ulimit -n)\n"
 
 
-def check(*options, timeout=60):
-    return run("check", "manifest.csv", "delivery", *options, timeout=timeout)
+def run(*arguments, timeout=60, **settings):
+    command = [os.environ["PROGRAM"], *arguments]
+    return subprocess.run(command, capture_output=True, text=True, timeout=timeout, **settings)
+
+
+def check(*options, **settings):
+    return run("check", "manifest.csv", "delivery", *options, **settings)
+
+
+def check_with_limit(kind, limit, *options):
+    """`kind` is a limit of the module `resource`. A write past it fails, and sends no signal."""
+    def set_limit():
+        signal.signal(signal.SIGXFSZ, signal.SIG_IGN)
+        resource.setrlimit(kind, (limit, limit))
+
+    return check(*options, preexec_fn=set_limit)
+
+
+@contextlib.contextmanager
+def paused_check(manifest, delivery, *options):
+    """Starts a check that waits in its report's last part. Gives the process and the rest to read.
+
+    It adds unlisted names to the delivery, which make that part too long for a socket. A pipe
+    wouldn't do, since the runtime enlarges one. Leaving the block closes the socket.
+    """
+    for number in range(2000):
+        open(f"{delivery}/{number:0200}", "w").close()
+    ours, theirs = socket.socketpair()
+    theirs.setsockopt(socket.SOL_SOCKET, socket.SO_SNDBUF, 4096)
+    command = [os.environ["PROGRAM"], "check", manifest, delivery, *options]
+    with theirs:
+        running = subprocess.Popen(command, stdout=theirs, stderr=subprocess.PIPE, text=True)
+    with ours, ours.makefile() as report:
+        assert any(line.startswith("UNLISTED") for line in report)
+        yield running, report
+
+
+def snapshot():
+    """Returns what would show a change to the delivery's folder, or to anything below it."""
+    paths = [os.path.join(top, name) for top, folders, files in os.walk("delivery")
+             for name in folders + files]
+    stats = {path: os.lstat(path) for path in ["delivery", *paths]}
+    return {path: (stat.st_size, stat.st_ctime_ns) for path, stat in stats.items()}
 
 
 def write(path, contents):

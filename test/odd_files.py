@@ -4,14 +4,7 @@ import os
 import sys
 
 sys.dont_write_bytecode = True
-from deliveries import check, deliver
-
-
-def snapshot():
-    paths = [os.path.join(top, name) for top, folders, files in os.walk("delivery")
-             for name in folders + files]
-    return {path: (os.lstat(path).st_size, os.lstat(path).st_ctime_ns) for path in paths}
-
+from deliveries import check, deliver, snapshot
 
 deliver(batches=4, reels=1, pages=2)
 os.remove("delivery/b0/reel0/0.tif")

@@ -4,34 +4,26 @@ import glob
 import os
 import re
 import resource
-import subprocess
 import sys
 import zlib
 
 sys.dont_write_bytecode = True
-from deliveries import deliver, write, write_manifest
+from deliveries import ADVICE, check_with_limit, deliver, write, write_manifest
 
-ADVICE = "spotcheck: too many files are open: try a lower --jobs, or a higher limit (ulimit -n)\n"
 EVERY_FILE = ["--damage", "0%", "--risk", "0%"]
 
 
-def check_with_limit(limit, options):
+def check_uncached(limit, options):
     # A read that isn't in the cache has to wait, and a core needs open files of its own for that.
     for path in glob.glob("delivery/*.tif"):
         with open(path, "rb") as file:
             os.posix_fadvise(file.fileno(), 0, 0, os.POSIX_FADV_DONTNEED)
 
-    return subprocess.run(
-        [os.environ["PROGRAM"], "check", "manifest.csv", "delivery", "--seed", "2027", *options],
-        preexec_fn=lambda: resource.setrlimit(resource.RLIMIT_NOFILE, limit),
-        capture_output=True,
-        text=True,
-        timeout=60,
-    )
+    return check_with_limit(resource.RLIMIT_NOFILE, limit, "--seed", "2027", *options)
 
 
 def try_each_limit(exit_code, *options):
-    usual = check_with_limit(resource.getrlimit(resource.RLIMIT_NOFILE), options)
+    usual = check_uncached(resource.getrlimit(resource.RLIMIT_NOFILE)[0], options)
     assert (usual.returncode, usual.stderr) == (exit_code, ""), usual
 
     # It may stop before it has printed anything, or after the heading or a whole batch.
@@ -39,10 +31,11 @@ def try_each_limit(exit_code, *options):
     starts = ["", *(usual.stdout[:end.start()] for end in ends)]
     exit_codes = set()
     for limit in range(32, 0, -1):
-        result = check_with_limit((limit, limit), options)
+        result = check_uncached(limit, options)
         exit_codes.add(result.returncode)
         if result.returncode == 2:
-            assert result.stdout in starts and result.stderr.endswith(ADVICE), (limit, result)
+            assert result.stdout in starts, (limit, result)
+            assert result.stderr.endswith(f"spotcheck: {ADVICE}"), (limit, result)
         else:
             assert (result.returncode, result.stdout) == (exit_code, usual.stdout), (limit, result)
     assert exit_codes == {2, exit_code}
@@ -74,5 +67,5 @@ for jobs in "2", "4":
 # One batch in one folder has work for one core, so it needs no open files for the others.
 write_manifest([("b", "0.tif", SIZE, checksum)])
 for limit in range(1, 16):
-    one, four = (check_with_limit((limit, limit), [*EVERY_FILE, "--jobs", jobs]) for jobs in "14")
+    one, four = (check_uncached(limit, [*EVERY_FILE, "--jobs", jobs]) for jobs in "14")
     assert (four.returncode, four.stdout) == (one.returncode, one.stdout), (limit, four)

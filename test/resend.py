@@ -4,16 +4,12 @@ import itertools
 import os
 import resource
 import signal
-import socket
-import subprocess
 import sys
 
 sys.dont_write_bytecode = True
-from deliveries import check, deliver, write
+from deliveries import ADVICE, check, check_with_limit, deliver, paused_check, snapshot
 
 TERMS = ["--damage", "0%", "--risk", "0%", "--seed", "1"]
-COMMAND = [os.environ["PROGRAM"], "check", "manifest.csv", "delivery", *TERMS]
-ADVICE = "too many files are open: try a lower --jobs, or a higher limit (ulimit -n)\n"
 HEADER = "batch,path,size,crc32,problem\n"
 LIST = HEADER + "b1,b1/reel0/1.tif,14,38741097,missing\n"
 OLDER = "an older list\n" * 20
@@ -33,21 +29,6 @@ def expect_list(contents):
     """Expects this list and no hidden file beside it, or with None no file at all."""
     found = {name: read(f"lists/{name}") for name in os.listdir("lists")}
     assert found == ({} if contents is None else {"again.csv": contents}), found
-
-
-def snapshot():
-    paths = [f"{top}/{name}" for top, _, files in os.walk("delivery") for name in [".", *files]]
-    return {path: os.lstat(path).st_ctime_ns for path in paths}
-
-
-def check_with_limit(kind, limit, *options):
-    def set_limit():
-        signal.signal(signal.SIGXFSZ, signal.SIG_IGN)
-        resource.setrlimit(kind, (limit, limit))
-
-    return subprocess.run(
-        [*COMMAND, *options], preexec_fn=set_limit, capture_output=True, text=True, timeout=60
-    )
 
 
 deliver(batches=3, reels=4, pages=2)
@@ -86,7 +67,7 @@ for file in ["manifest.csv", os.path.abspath("manifest.csv"), "to_manifest", "se
 
 # There's no room for the whole list.
 put_older_list()
-result = check_with_limit(resource.RLIMIT_FSIZE, len(HEADER), "--resend", "to_list")
+result = check_with_limit(resource.RLIMIT_FSIZE, len(HEADER), *TERMS, "--resend", "to_list")
 assert (result.returncode, result.stdout) == (2, usual.stdout), result
 assert '"to_list"' in result.stderr, result
 expect_list(OLDER)
@@ -98,7 +79,8 @@ for file, jobs, older in itertools.product(["lists/again.csv", "to_list"], "14",
         put_older_list()
         if older is None:
             os.remove("lists/again.csv")
-        result = check_with_limit(resource.RLIMIT_NOFILE, limit, "--resend", file, "--jobs", jobs)
+        options = *TERMS, "--resend", file, "--jobs", jobs
+        result = check_with_limit(resource.RLIMIT_NOFILE, limit, *options)
         exit_codes.add(result.returncode)
         if result.returncode == 2:
             assert usual.stdout.startswith(result.stdout), (limit, result)
@@ -110,18 +92,11 @@ for file, jobs, older in itertools.product(["lists/again.csv", "to_list"], "14",
             expect_list(LIST)
     assert exit_codes == {1, 2}
 
-# These names make the report's last part too long for a socket, so the check waits there. A pipe
-# wouldn't do, since the runtime enlarges one.
-for number in range(2000):
-    write(f"{number:0200}", b"")
+# A check that's killed, or whose reader leaves, before its report ends saves nothing.
 for is_killed in True, False:
     put_older_list()
-    ours, theirs = socket.socketpair()
-    theirs.setsockopt(socket.SOL_SOCKET, socket.SO_SNDBUF, 4096)
-    with theirs:
-        running = subprocess.Popen([*COMMAND, "--resend", "lists/again.csv"], stdout=theirs)
-    with ours, ours.makefile() as report:
-        assert any(line.startswith("UNLISTED") for line in report)
+    options = *TERMS, "--resend", "lists/again.csv"
+    with paused_check("manifest.csv", "delivery", *options) as (running, _):
         if is_killed:
             running.kill()
     assert running.wait(timeout=60) == (-signal.SIGKILL if is_killed else 2)
