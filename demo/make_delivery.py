@@ -8,7 +8,7 @@ import zlib
 from pathlib import Path
 
 top = Path(sys.argv[1])
-top.mkdir()
+top.mkdir(parents=True)
 scanner = random.Random(1)
 with open(top / "manifest.csv", "w") as manifest:
     print("batch,path,size,crc32", file=manifest)
