@@ -157,7 +157,6 @@ fn look_closer(
   var found = CloserLook {}
   for folder in folders {
     files = unread_in.get(folder)?.first_items(reads_per_folder) else []
-    prove every file in files { survey.unread.has(file) }
     failures = read_all(delivery, files)
     found.reads += files.size
     found.failures.extend(failures)

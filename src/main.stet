@@ -119,7 +119,7 @@ fn judge_all(
   take list: ResendList?,
 ) -> Judged {
   claim if succeeds { examine.examine.calls.size == draws.size }
-  claim if succeeds { (result.list is none) == (old list is none) }
+  claim if succeeds { identical(result.list?.destination, (old list)?.destination) }
   claim if succeeds { (result.totals.rejected > 0) == was_any_rejected() }
   claim if succeeds {
     (result.totals.failed_in_accepted > 0) == was_any_accepted_with_failures()

@@ -62,9 +62,11 @@ pub fn sample_size(files: Size, terms: Terms) -> Size {
 
   while enough - too_few > 1 {
     invariant too_few < enough <= files - damaged + 1
+
+    // The smallest sample that's within the risk is at most `enough`,
     invariant is_within_risk(files, damaged, enough, terms.risk)
 
-    // The smallest sample that's within the risk lies above `too_few`.
+    // and lies above `too_few`.
     invariant not is_within_risk(files, damaged, too_few, terms.risk)
 
     // Trying a sample far above the answer would be slow, so the search at most doubles.

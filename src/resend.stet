@@ -7,7 +7,7 @@ import ./report
 
 const header = "batch,path,size,crc32,problem\n"
 
-pub type ResendList { destination: Destination, text: Text }
+pub type ResendList { pub readonly destination: Destination, text: Text }
 
 pub fn ResendList.new(file: Path, manifest: Input, delivery: Input) -> ResendList {
   ResendList { destination: Destination(file, manifest, delivery), text: header }
